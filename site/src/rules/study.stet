@@ -1,0 +1,148 @@
+// A study in progress: the hidden species, the breeding stock, and the broods so far.
+import json { Json }
+import random { Rng }
+import ./brood { Brood }
+import ./genes { Gait }
+import ./heredity { Genome, true_breeding }
+import ./level { Level }
+import ./notebook { Breeder, Cross, Notebook }
+import ./species { Species, random_species }
+
+pub const last_number = 9999
+
+pub type StudyNumber = Int where 1 <= it <= last_number, "Choose a number from 1 to 9999."
+
+pub data Birth is Json { brood: Int, place: Int }
+pub data Resident is Json { genome: Genome, birth: Birth? = none }
+pub data Mating is Json { mother: Int, father: Int, brood: Brood }
+
+pub type Study {
+  pub readonly number: StudyNumber,
+  pub readonly level: Level,
+  species: Species,
+  stock: List<Resident>,
+  matings: List<Mating>,
+}
+  claim @matings.size <= @level.broods
+  // Each brood has the genes of the two creatures that were chosen.
+  claim every mating in @matings {
+    @stock.get(mating.mother)?.genome == mating.brood.mother
+      and @stock.get(mating.father)?.genome == mating.brood.father
+  }
+
+pub Study is Json
+
+// A level and a number always give the same study, so that a class can share one.
+pub fn Study.new(level: Level, number: StudyNumber) -> Study {
+  var rng = dice(level, number, 0)
+  species = random_species(edit rng)
+  founders = species.random_founders(level, edit rng)
+  stock = founders.map(gait => Resident { genome: true_breeding(gait) })
+  Study { number, level, species, stock, matings: [] }
+}
+
+fn dice(level: Level, number: StudyNumber, throw: Int) -> Rng {
+  random.stream(number * Level.all.size + Int(level), throw)
+}
+
+pub fn Study.broods_left(self) -> Int { @level.broods - @matings.size }
+
+// The walks of the offspring that have yet to be sorted, from the front of the line.
+pub fn Study.queue(self) -> List<Gait> {
+  Mating { brood, .. } = @matings.last() else return []
+  brood.young[brood.sorted..].map(child => child.gait(@species.dominant))
+}
+
+pub fn Study.can_cross(self, mother: Int, father: Int) -> Bool {
+  is_pair = mother != father and 0 <= mother < @stock.size and 0 <= father < @stock.size
+  is_pair and @broods_left() > 0 and @queue().is_empty()
+}
+
+pub fn Study.cross(edit self, mother: Int, father: Int) {
+  claim if old @can_cross(mother, father) {
+    @broods_left() == old @broods_left() - 1
+      and @matings.last()?.mother == mother
+      and @matings.last()?.father == father
+  } else {
+    identical(self, old self)
+  }
+
+  if not @can_cross(mother, father) { return }
+  var rng = dice(@level, @number, @matings.size + 1)
+  brood = Brood(@stock[mother].genome, @stock[father].genome, @species.map, edit rng)
+  @matings.push(Mating { mother, father, brood })
+}
+
+// Sends the next offspring to the pen for this walk, unless it walks some other way.
+pub fn Study.sort_as(edit self, gait: Gait) -> Bool {
+  claim result == (old @queue().first() == gait)
+  claim if result { @queue().size == old @queue().size - 1 } else { identical(self, old self) }
+
+  if @queue().first() != gait { return false }
+  @matings[@matings.size - 1].brood.sort_next()
+  true
+}
+
+// Whether the next offspring is the first in its brood to walk as it does.
+pub fn Study.has_newcomer(self) -> Bool {
+  next = @queue().first() else return false
+  not @matings[@matings.size - 1].brood.seen(@species.dominant).has(next)
+}
+
+// An offspring finds its own way to a pen that's already open. Returns whether one did.
+pub fn Study.sort_lookalike(edit self) -> Bool {
+  next = @queue().first() else return false
+  not @has_newcomer() and @sort_as(next)
+}
+
+pub fn Study.sort_rest(edit self) {
+  for gait in @queue() { _ = @sort_as(gait) }
+}
+
+// Moves a creature from one of a brood's pens to the paddock, if any is left there.
+pub fn Study.keep(edit self, brood: Int, gait: Gait) -> Bool {
+  claim if result {
+    @matings[brood].brood.seen(@species.dominant).has(gait)
+      and @stock.last()?.genome.gait(@species.dominant) == gait
+  } else {
+    identical(self, old self)
+  }
+
+  litter = @matings.get(brood)?.brood else return false
+  for place, seen in litter.seen(@species.dominant) {
+    birth = Birth { brood, place }
+    if seen == gait and not @stock.any(resident => resident.birth == birth) {
+      @stock.push(Resident { genome: litter.young[place], birth })
+      return true
+    }
+  }
+
+  false
+}
+
+// The adviser and the professor are given this, and never the study itself.
+pub fn Study.notebook(self) -> Notebook {
+  claim result.crosses.size == @matings.size and result.stock.size == @stock.size
+  claim every i, mating in @matings {
+    cross = result.crosses[i]
+    cross.mother == mating.mother
+      and cross.father == mating.father
+      and cross.seen == mating.brood.seen(@species.dominant)
+  }
+
+  claim every id, resident in @stock {
+    gait = resident.genome.gait(@species.dominant)
+    result.stock[id] == Breeder { id, gait, brood: resident.birth?.brood }
+  }
+
+  var stock = List<Breeder>(), crosses = List<Cross>()
+  for id, Resident { genome, birth } in @stock {
+    stock.push(Breeder { id, gait: genome.gait(@species.dominant), brood: birth?.brood })
+  }
+
+  for Mating { mother, father, brood } in @matings {
+    crosses.push(Cross { mother, father, seen: brood.seen(@species.dominant) })
+  }
+
+  Notebook { stock, crosses }
+}

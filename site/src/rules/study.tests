@@ -1,0 +1,78 @@
+import ./tally { tally }
+
+test "a level and a number always give the same study" {
+  expect Study(:thesis, 7) == Study(:thesis, 7)
+  expect Study(:thesis, 7).species != Study(:thesis, 8).species
+  expect Study(:thesis, 7).species != Study(:practical, 7).species
+}
+
+test "a cross needs two creatures, a finished parade and a brood to spend" {
+  var study = Study(:practical, 1)
+  expect not study.can_cross(2, 2) and not study.can_cross(0, 6) and not study.can_cross(-1, 0)
+  for _ in 0..5 {
+    expect study.can_cross(0, 1)
+    study.cross(0, 1)
+    expect not study.can_cross(0, 1)
+    study.sort_rest()
+  }
+
+  expect study.broods_left() == 0 and not study.can_cross(0, 1)
+}
+
+test "the first of each walk has to be named, and its lookalikes follow it" {
+  var study = Study(:practical, 1)
+  study.cross(0, 1)
+  gait = study.queue()[0]
+  expect study.has_newcomer() and not study.sort_lookalike()
+  expect not study.sort_as(gait.toggled(:bow))
+  expect study.sort_as(gait) and study.sort_lookalike()
+  expect study.notebook().crosses[0].seen == [gait, gait]
+}
+
+test "only a sorted offspring can be kept, and only once" {
+  var study = Study(:practical, 1)
+  study.cross(0, 1)
+  gait = study.queue()[0]
+  expect not study.keep(0, gait)
+  _ = study.sort_as(gait)
+  expect study.keep(0, gait) and not study.keep(0, gait) and not study.keep(1, gait)
+  expect study.notebook().stock[6..] == [Breeder { id: 6, gait, brood: 0 }]
+}
+
+test "a repeated cross gives a fresh brood, which is pooled with the first" {
+  var study = Study(:practical, 1)
+  study.cross(0, 1)
+  gait = study.queue()[0]
+  study.sort_rest()
+  expect study.keep(0, gait) and study.keep(0, gait)
+  for (mother, father) in [(6, 7), (7, 6)] {
+    study.cross(mother, father)
+    study.sort_rest()
+  }
+
+  notebook = study.notebook()
+  expect notebook.crosses[1].seen != notebook.crosses[2].seen
+  expect notebook.pooled().map(cross => cross.seen.size) == [50, 100]
+}
+
+type Few = Int where 0 <= it < 9
+type Step = cross(Few, Few) | name(Gait) | follow | finish | keep(Few, Gait)
+
+test "whatever is done, the tallies add up and the study reads back" (steps: List<Step>) {
+  var study = Study(:practical, 1)
+  for step in steps {
+    match step {
+      :cross(mother, father) => study.cross(mother, father)
+      :name(gait) => _ = study.sort_as(gait)
+      :follow => _ = study.sort_lookalike()
+      :finish => study.sort_rest()
+      :keep(brood, gait) => _ = study.keep(brood, gait)
+    }
+
+    crosses = study.notebook().crosses
+    penned = crosses.sum(cross => tally(cross.seen).sum(pen => pen.count))
+    expect penned + study.queue().size == 50 * crosses.size
+  }
+
+  expect json.try_decode<Study>(json.encode(study)) == study
+}
