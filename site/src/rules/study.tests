@@ -1,3 +1,4 @@
+import ./deduction { deduce }
 import ./tally { tally }
 
 test "a level and a number always give the same study" {
@@ -75,4 +76,21 @@ test "whatever is done, the tallies add up and the study reads back" (steps: Lis
   }
 
   expect json.try_decode<Study>(json.encode(study)) == study
+}
+
+test "what's deduced from the notebook is true" (level: Level, number: StudyNumber) {
+  var study = Study(level, number), rng = random.new(number)
+  for brood in 0..level.broods {
+    study.cross(study.stock.size - 1, rng.below(study.stock.size - 1))
+    firstborn = study.queue()[0]
+    study.sort_rest()
+    expect study.keep(brood, firstborn)
+  }
+
+  known = deduce(study.notebook())
+  expect known.dominant == study.species.dominant.within(known.settled)
+  for id, Resident { genome, .. } in study.stock {
+    mirrored = Genome { maternal: genome.paternal, paternal: genome.maternal }
+    expect known.genomes[id].has(genome) or known.genomes[id].has(mirrored)
+  }
 }
