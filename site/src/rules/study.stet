@@ -146,3 +146,22 @@ pub fn Study.notebook(self) -> Notebook {
 
   Notebook { stock, crosses }
 }
+
+// Two studies that have looked the same have the same notebook, whatever their true maps, their
+// genomes and their unsorted offspring may be.
+pub proof fn notebook_keeps_secrets(a: Study, b: Study) {
+  require a.stock.size == b.stock.size and a.matings.size == b.matings.size
+  require every id, ours in a.stock {
+    theirs = b.stock[id]
+    ours.birth?.brood == theirs.birth?.brood
+      and ours.genome.gait(a.species.dominant) == theirs.genome.gait(b.species.dominant)
+  }
+
+  require every i, ours in a.matings {
+    theirs = b.matings[i]
+    (ours.mother, ours.father) == (theirs.mother, theirs.father)
+      and ours.brood.seen(a.species.dominant) == theirs.brood.seen(b.species.dominant)
+  }
+
+  claim a.notebook() == b.notebook()
+}

@@ -1,3 +1,5 @@
+import ./adviser { rate }
+import ./gene_map { is_same_order }
 import ./deduction { deduce }
 import ./tally { tally }
 
@@ -78,19 +80,39 @@ test "whatever is done, the tallies add up and the study reads back" (steps: Lis
   expect json.try_decode<Study>(json.encode(study)) == study
 }
 
-test "what's deduced from the notebook is true" (level: Level, number: StudyNumber) {
+// Spends every brood with no plan, on the newest creature and any other.
+fn aimless_study(level: Level, number: StudyNumber) -> Study {
   var study = Study(level, number), rng = random.new(number)
   for brood in 0..level.broods {
     study.cross(study.stock.size - 1, rng.below(study.stock.size - 1))
     firstborn = study.queue()[0]
     study.sort_rest()
-    expect study.keep(brood, firstborn)
+    _ = study.keep(brood, firstborn)
   }
 
+  study
+}
+
+test "what's deduced from the notebook is true" (level: Level, number: StudyNumber) {
+  study = aimless_study(level, number)
   known = deduce(study.notebook())
   expect known.dominant == study.species.dominant.within(known.settled)
   for id, Resident { genome, .. } in study.stock {
     mirrored = Genome { maternal: genome.paternal, paternal: genome.maternal }
     expect known.genomes[id].has(genome) or known.genomes[id].has(mirrored)
   }
+}
+
+test "even after aimless crosses, the adviser's favorite is right as often as the adviser says" {
+  set_time_limit(120s)
+  var surplus = 0.0, variance = 0.0
+  for number in 1..=300 {
+    study = aimless_study(Level.all[number % 3], number)
+    best = rate(study.notebook())[0]
+    outcome = if is_same_order(best.order, study.species.map.order) { 1.0 } else { 0.0 }
+    surplus += outcome - best.chance
+    variance += best.chance * (1.0 - best.chance)
+  }
+
+  expect surplus.abs() < 2.5 * variance.sqrt()
 }
