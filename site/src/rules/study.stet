@@ -22,6 +22,7 @@ pub type Study {
   species: Species,
   stock: List<Resident>,
   matings: List<Mating>,
+  answer: Species? = none,
 }
   claim @matings.size <= @level.broods
   // Each brood has the genes of the two creatures that were chosen.
@@ -55,7 +56,7 @@ pub fn Study.queue(self) -> List<Gait> {
 
 pub fn Study.can_cross(self, mother: Int, father: Int) -> Bool {
   is_pair = mother != father and 0 <= mother < @stock.size and 0 <= father < @stock.size
-  is_pair and @broods_left() > 0 and @queue().is_empty()
+  is_pair and @broods_left() > 0 and @queue().is_empty() and @answer is none
 }
 
 pub fn Study.cross(edit self, mother: Int, father: Int) {
@@ -118,6 +119,23 @@ pub fn Study.keep(edit self, brood: Int, gait: Gait) -> Bool {
   }
 
   false
+}
+
+// Only the first answer counts, since the truth is shown after it.
+pub fn Study.hand_in(edit self, answer: Species) {
+  claim identical(self, Study { ..old self, answer: old @answer else answer })
+
+  if @answer is none { @answer = answer }
+}
+
+pub data Outcome { answer: Species, truth: Species, genomes: List<Genome> }
+
+pub fn Study.outcome(self) -> Outcome? {
+  claim result?.answer == @answer
+  claim if result is some(outcome) { outcome.truth == @species }
+
+  answer = try @answer
+  Outcome { answer, truth: @species, genomes: @stock.map(resident => resident.genome) }
 }
 
 // The adviser and the professor are given this, and never the study itself.

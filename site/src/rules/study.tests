@@ -58,6 +58,16 @@ test "a repeated cross gives a fresh brood, which is pooled with the first" {
   expect notebook.pooled().map(cross => cross.seen.size) == [50, 100]
 }
 
+test "handing in shows the truth, and after that neither the answer nor the broods can change" {
+  var study = Study(:practical, 1)
+  guess = Study(:practical, 2).species
+  expect study.outcome() is none
+  study.hand_in(guess)
+  study.hand_in(copy study.species)
+  expect study.outcome()?.answer == guess and study.outcome()?.truth == study.species
+  expect not study.can_cross(0, 1)
+}
+
 type Few = Int where 0 <= it < 9
 type Step = cross(Few, Few) | name(Gait) | follow | finish | keep(Few, Gait)
 
