@@ -3,7 +3,7 @@ import json { Json }
 
 // Each gene has two forms. One gives a creature its silly move, and the other a plain one.
 pub table Gene | bit: u8 | title: Str | silly: Str | plain: Str {
-  hop          | 1       | "Hop"      | "hops"     | "stays down"
+  hop          | 1       | "Hop"      | "hops"     | "never hops"
   shuffle      | 2       | "Shuffle"  | "shuffles" | "strides"
   swivel       | 4       | "Swivel"   | "swivels"  | "faces front"
   bow          | 8       | "Bow"      | "bows"     | "stands tall"

@@ -1,0 +1,13 @@
+main {
+  display: grid;
+  grid-template-columns: minmax(0, 1fr);
+  gap: 18px;
+  max-width: 1320px;
+  margin: 0 auto;
+  padding: 18px clamp(10px, 1.5vw, 24px) 48px;
+}
+
+header { display: flex; flex-wrap: wrap; align-items: center; gap: 10px 24px }
+hgroup { margin-right: auto }
+h1 { font-size: clamp(26px, 4vw, 36px); line-height: 1.15 }
+h1 em { display: inline-block; color: #c2344d; rotate: -7deg; translate: 0 -3px }

@@ -1,0 +1,48 @@
+// The breeding stock, from which the student picks two parents.
+import icons { Icon }
+import ../game
+import ../rules/notebook { Breeder }
+import ../words { describe, name_of }
+import ./chips { Chips }
+import ./walker { Portrait }
+
+pub view Paddock() {
+  <div class="paddock" role="group" aria-label="Paddock">
+    for breeder in game.notebook.stock { <Candidate breeder={breeder}/> }
+  </div>
+}
+
+view Candidate(breeder: Breeder) {
+  live is_picked = game.parents.has(breeder.id)
+
+  <button
+    class="plain candidate"
+    id="creature-{breeder.id}"
+    aria-label={name_of(breeder.id)}
+    aria-description="{origin(breeder)}. It {describe(breeder.gait)}."
+    aria-pressed={@is_picked}
+    on.click={game.toggle_parent(breeder.id)}
+  >
+    <Portrait class="figure" gait={breeder.gait} look={breeder.id}/>
+    <span class="tag">
+      if @is_picked { <span class="heart"><Icon name={icons.heart}/></span> }
+      <strong>{name_of(breeder.id)}</strong>
+      <small>{origin(breeder)}</small>
+      <Chips gait={breeder.gait} is_square={true}/>
+    </span>
+  </button>
+}
+
+fn origin(breeder: Breeder) -> Text {
+  brood = breeder.brood else return "Purebred founder"
+  hybrid_count = game.known.hybrid_genes(breeder.id).count()
+  kind = if hybrid_count > 0 {
+    "{hybrid_count}-gene hybrid"
+  } else if game.known.breeds_true(breeder.id) {
+    "Purebred"
+  } else {
+    "Possible hybrid"
+  }
+
+  "{kind}, brood {brood + 1}"
+}

@@ -1,0 +1,26 @@
+// Names and phrases that several parts of the page share.
+import ./rules/genes { Gait, Gene, GeneSet }
+
+const names: List<Text> = [
+  "Agatha", "Basil", "Clement", "Dotty", "Enid", "Fergus", "Gladys", "Horace", "Ida", "Jasper",
+  "Kitty", "Lionel", "Mabel", "Norris", "Olive", "Percy", "Queenie", "Rupert", "Sybil", "Tarquin",
+]
+
+// Once the names run out, they're used again with a number.
+pub fn name_of(id: Int) -> Text {
+  name = names[id % names.size]
+  if id < names.size { name } else { "{name} {id / names.size + 1}" }
+}
+
+pub fn listed(items: [Text]) -> Text {
+  if items.size < 2 { return items.join("") }
+  "{items[..items.size - 1].join(", ")} and {items[items.size - 1]}"
+}
+
+pub fn gene_names(genes: GeneSet) -> Text { listed(genes.list().map(gene => "{gene.name}")) }
+
+pub fn describe(gait: Gait) -> Text { listed(Gene.all.map(gene => "{gene.form(gait.has(gene))}")) }
+
+expect name_of(19) == "Tarquin" and name_of(21) == "Basil 2"
+expect gene_names(GeneSet { bits: 8 }) == "bow" and gene_names(GeneSet { bits: 9 }) == "hop and bow"
+expect describe(GeneSet { bits: 9 }) == "hops, strides, faces front and bows"
