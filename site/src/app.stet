@@ -1,4 +1,5 @@
 // A genetics puzzle: cross creatures with silly walks, count their offspring, and map their genes.
+import ./game
 import ./views/stage { Stage }
 
 view Page() {
@@ -8,7 +9,17 @@ view Page() {
         <h1>"Genes for a " <em>"Silly"</em> " Walk"</h1>
         <p>"Four hidden genes. Which forms dominate, and in what order do they lie?"</p>
       </hgroup>
+      <Eggs/>
     </header>
     <Stage/>
   </main>
+}
+
+view Eggs() {
+  live left = game.study.broods_left()
+
+  <p class="eggs">
+    for i in 0..game.study.level.broods { <span class="egg" class.spent={i >= @left}></span> }
+    <strong>"{@left.with_noun("brood", "broods")} left"</strong>
+  </p>
 }

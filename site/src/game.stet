@@ -2,7 +2,10 @@
 import json { Json }
 import storage
 import ./rules/deduction { deduce }
+import ./rules/genes { Gait }
 import ./rules/study { Study, StudyNumber, last_number }
+
+pub const step_time = 400ms
 
 data Progress is Json { study: Study }
 
@@ -12,6 +15,9 @@ live progress = storage.slot("progress", @first_visit)
 pub live study = @progress.value.study
 pub live notebook = @study.notebook()
 pub live known = deduce(@notebook)
+pub live queue = @study.queue()
+pub live is_parading = not @queue.is_empty()
+pub live has_newcomer = @study.has_newcomer()
 
 // Another tab may have started a new study, which lacks a creature that was picked in this one.
 var picked: List<Int> = []
@@ -27,5 +33,32 @@ pub fn toggle_parent(id: Int) {
     [first, id]
   } else {
     [id]
+  }
+}
+
+// The parents are let go, so that a stray click can't spend a second brood on them.
+pub fn cross() {
+  [mother, father] = @parents else return
+  @progress.change(it => it.study.cross(mother, father))
+  @picked = []
+}
+
+pub fn sort_as(gait: Gait) -> Bool { @progress.change(it => it.study.sort_as(gait)) }
+
+pub fn hurry() {
+  @progress.change(it => {
+    while it.study.sort_lookalike() {}
+  })
+}
+
+pub fn sort_rest() { @progress.change(it => it.study.sort_rest()) }
+
+// The parade moves by itself, and stops for each walk that has no pen yet.
+task march {
+  run while @is_parading and not @has_newcomer
+
+  loop {
+    await sleep(step_time)
+    _ = @progress.change(it => it.study.sort_lookalike())
   }
 }

@@ -3,9 +3,23 @@ import json
 import test_tabs { BrowserTab, open_tab }
 import ./rules/study { Study }
 
-// Opens the page at the start of the first practical's study number 1.
+// Opens the first practical's study number 1. Hopping, shuffling, facing front and standing tall
+// are dominant in it, and its map is hop, 24, bow, 11, shuffle, 18, swivel. Agatha is fully
+// recessive, and Dotty, who makes all four moves, is the opposite of Enid.
 pub fn open_study() -> BrowserTab {
   tab = open_tab("/")
   tab.store(:local, "progress", "\{\"study\":{json.encode(Study(:practical, 1))}}")
+  tab
+}
+
+pub fn cross(tab: BrowserTab, mother: Str, father: Str) {
+  tab.click(mother)
+  tab.click(father)
+  tab.click("Cross {mother} × {father}")
+}
+
+pub fn start_first_parade() -> BrowserTab {
+  tab = open_study()
+  cross(tab, "Dotty", "Enid")
   tab
 }

@@ -1,5 +1,14 @@
-.stage { overflow: clip }
+.stage { position: relative; overflow: clip; outline: none }
 .lawn { position: relative; isolation: isolate; background: var(--grass); --horizon: 250px }
+
+.controls {
+  display: flex;
+  flex-wrap: wrap;
+  align-items: center;
+  gap: 10px 24px;
+  min-height: 100px;
+  padding: 12px 18px;
+}
 
 @media (max-width: 700px) {
   .lawn { --horizon: 165px }

@@ -1,0 +1,5 @@
+.primary { min-height: 46px; margin-left: auto; padding-inline: 20px; font-size: 16px }
+
+@media (max-width: 700px) {
+  .primary { width: 100% }
+}
