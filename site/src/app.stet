@@ -1,5 +1,7 @@
 // A genetics puzzle: cross creatures with silly walks, count their offspring, and map their genes.
+import widgets/toasts
 import ./game
+import ./views/pens { Pens }
 import ./views/stage { Stage }
 
 view Page() {
@@ -12,6 +14,8 @@ view Page() {
       <Eggs/>
     </header>
     <Stage/>
+    <Pens key={game.notebook.crosses.size}/>
+    <toasts.ToastList/>
   </main>
 }
 

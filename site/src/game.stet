@@ -1,6 +1,8 @@
 // The state that the whole page shares. It's saved in the browser at each change.
 import json { Json }
 import storage
+import widgets/toasts
+import ./words { name_of }
 import ./rules/deduction { deduce }
 import ./rules/genes { Gait }
 import ./rules/study { Study, StudyNumber, last_number }
@@ -52,6 +54,14 @@ pub fn hurry() {
 }
 
 pub fn sort_rest() { @progress.change(it => it.study.sort_rest()) }
+
+// A creature is kept in order to breed, so it's picked as a parent straight away.
+pub fn keep(brood: Int, gait: Gait) {
+  if not @progress.change(it => it.study.keep(brood, gait)) { return }
+  id = @notebook.stock.size - 1
+  toggle_parent(id)
+  toasts.show("{name_of(id)} has joined the paddock.", duration: 3s)
+}
 
 // The parade moves by itself, and stops for each walk that has no pen yet.
 task march {

@@ -23,3 +23,22 @@ pub fn start_first_parade() -> BrowserTab {
   cross(tab, "Dotty", "Enid")
   tab
 }
+
+// Breeds Gladys, who's a hybrid for all four genes, and leaves her picked.
+pub fn breed_hybrid() -> BrowserTab {
+  tab = start_first_parade()
+  tab.click("Sort the rest for me")
+  tab.click("Keep one that hops, shuffles, faces front and stands tall")
+  tab
+}
+
+pub fn run_test_crosses(count: Int) -> BrowserTab {
+  tab = breed_hybrid()
+  tab.click("Gladys")
+  for _ in 0..count {
+    cross(tab, "Gladys", "Agatha")
+    tab.click("Sort the rest for me")
+  }
+
+  tab
+}

@@ -33,7 +33,7 @@ pub view Sorter() {
 
   fn hurry() {
     game.hurry()
-    Window.focus("open-pen")
+    if game.is_parading { Window.focus("open-pen") }
   }
 
   <form
