@@ -1,0 +1,70 @@
+// Counting crossovers. They can be counted in a test cross, where one parent is a hybrid and the
+// other is recessive, so that each offspring's walk shows just what the hybrid passed on.
+import ./deduction { Deductions }
+import ./genes { Gait, Gene, GeneSet, all_sets, no_genes }
+import ./heredity { Chromosome }
+import ./notebook { Notebook }
+
+// `parental` is either of the hybrid's two chromosomes, which are opposites in `genes`.
+pub data TestCross { hybrid: Int, tester: Int, genes: GeneSet, parental: Chromosome }
+
+// Gives none unless these two make a test cross for two genes or more.
+pub fn test_cross(known: Deductions, a: Int, b: Int) -> TestCross? {
+  test_of(known, a, b) else test_of(known, b, a)
+}
+
+fn test_of(known: Deductions, hybrid: Int, tester: Int) -> TestCross? {
+  tester_gait = known.genomes[tester][0].gait(known.dominant)
+  genes = known.hybrid_genes(hybrid).within(known.recessive_genes(tester_gait))
+  if genes.count() < 2 { return none }
+
+  // A crossover can't be told without knowing which forms began on the same chromosome.
+  cross = TestCross { hybrid, tester, genes, parental: known.genomes[hybrid][0].maternal }
+  if known.genomes[hybrid].all(it => cross.is_parental(it.maternal, genes)) { cross } else { none }
+}
+
+pub fn TestCross.covers(self, genes: GeneSet) -> Bool { genes.within(@genes) == genes }
+
+// Whether these genes all came from the same one of the hybrid's chromosomes.
+pub fn TestCross.is_parental(self, gait: Gait, genes: GeneSet) -> Bool {
+  swapped = gait.differences(@parental).within(genes)
+  swapped == no_genes or swapped == genes
+}
+
+// Of three genes, the middle one takes two crossovers to swap by itself, so it does that least
+// often. Gives none for a tie.
+pub fn TestCross.middle_gene(self, gaits: [Gait], trio: GeneSet) -> Gene? {
+  lone_swaps = trio.list().map(
+    gene => (
+      gene,
+      gaits.count(gait => {
+        @is_parental(gait, trio.toggled(gene)) and not @is_parental(gait, trio)
+      }),
+    )
+  )
+
+  [(rarest, fewest), (_, next_fewest), _] = lone_swaps.sorted_by(it => it.1) else return none
+  if fewest < next_fewest { rarest } else { none }
+}
+
+// How often two genes have been parted, among the offspring that could have shown it.
+pub data Linkage { key pair: GeneSet, parted: Int = 0, counted: Int = 0 }
+
+pub fn Linkage.percent(self) -> Int? {
+  if @counted == 0 { none } else { (@parted * 100 + @counted / 2) / @counted }
+}
+
+// Gives one for each of the six pairs of genes.
+pub fn linkages(notebook: Notebook, known: Deductions) -> List<Linkage> {
+  var all = all_sets.filter(set => set.count() == 2).map(pair => Linkage { pair })
+  for cross in notebook.crosses {
+    reading = test_cross(known, cross.mother, cross.father) else continue
+    for edit linkage in all {
+      if not reading.covers(linkage.pair) { continue }
+      linkage.parted += cross.seen.count(gait => not reading.is_parental(gait, linkage.pair))
+      linkage.counted += cross.seen.size
+    }
+  }
+
+  all
+}

@@ -1,0 +1,40 @@
+import ./deduction { deduce }
+import ./genes { all_genes }
+import ./helpers { notebook_with, set, textbook_brood }
+
+fn counts(notebook: Notebook, pair: Str) -> (Int, Int)? {
+  linkage = try linkages(notebook, deduce(notebook)).first_where(it => it.pair == set(pair))
+  (linkage.parted, linkage.counted)
+}
+
+expect Linkage { pair: set("hop bow"), parted: 34, counted: 150 }.percent() == 23
+expect Linkage { pair: set("hop bow") }.percent() is none
+
+test "a test cross covers the hybrid's genes in which its mate is recessive" {
+  known = deduce(notebook_with([]))
+  expect test_cross(known, 4, 2)?.genes == all_genes and test_cross(known, 2, 4)?.hybrid == 4
+  expect test_cross(known, 4, 3)?.genes == set("shuffle swivel bow")
+  expect test_cross(known, 4, 1) is none and test_cross(known, 0, 2) is none
+}
+
+test "crossovers are counted against the forms that the hybrid was given together" {
+  notebook = notebook_with(textbook_brood)
+  expect counts(notebook, "hop bow") == (10, 100)
+  expect counts(notebook, "hop swivel") == (22, 100)
+  expect counts(notebook, "bow shuffle") == (39, 100)
+}
+
+test "a gene that the mate hides isn't counted" {
+  notebook = notebook_with([("hop swivel", 3), ("hop swivel bow", 1)], mate: 3)
+  expect counts(notebook, "hop bow") == (0, 0) and counts(notebook, "swivel bow") == (1, 4)
+}
+
+test "the rarest combinations betray the middle gene, unless they tie" {
+  notebook = notebook_with(textbook_brood)
+  cross = test_cross(deduce(notebook), 4, 2) else panic("it's a test cross")
+  seen = notebook.crosses[1].seen
+  expect cross.middle_gene(seen, set("bow hop swivel")) == Gene.hop
+  expect cross.middle_gene(seen, set("hop swivel shuffle")) == Gene.swivel
+  expect cross.middle_gene(seen[..60], set("bow hop swivel")) is none
+  expect cross.middle_gene(seen, all_genes) is none
+}
