@@ -138,7 +138,7 @@ pub fn Study.outcome(self) -> Outcome? {
   Outcome { answer, truth: @species, genomes: @stock.map(resident => resident.genome) }
 }
 
-// The adviser and the professor are given this, and never the study itself.
+// The adviser is given this, and never the study itself.
 pub fn Study.notebook(self) -> Notebook {
   claim result.crosses.size == @matings.size and result.stock.size == @stock.size
   claim every i, mating in @matings {

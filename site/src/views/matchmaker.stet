@@ -1,17 +1,31 @@
-// The button that crosses the two parents.
+// The adviser's view of the next cross, and the button that makes it.
 import icons { Icon }
 import ../game
+import ../hints
 import ../words { name_of }
+import ./professor { Professor }
 
 pub view Matchmaker() {
+  live has_broods = game.study.broods_left() > 0
+  live next_step = hints.next_step(game.notebook)
+  live hint = match game.parents {
+    _ if not @has_broods => hints.out_of_broods
+    [mother, father] => hints.forecast(game.notebook, game.known, mother, father)
+    else => @next_step
+  }
+
+  <Professor class="hint" role="status">
+    <strong>{@hint.headline}</strong>
+    <span>{@hint.detail}</span>
+  </Professor>
   <button
     class="primary"
-    disabled={game.parents.size < 2 or game.study.broods_left() == 0}
+    disabled={game.parents.size < 2 or not @has_broods}
     on.click={game.cross()}
   >
     <Icon name={icons.heart}/>
     match game.parents {
-      _ if game.study.broods_left() == 0 => "No broods left"
+      _ if not @has_broods => "No broods left"
       [mother, father] => "Cross {name_of(mother)} × {name_of(father)}"
       [first] => "Pick a mate for {name_of(first)}"
       else => "Pick two parents"

@@ -1,0 +1,55 @@
+// What the adviser would do with the next brood, going by the notebook.
+import ./deduction { Deductions, deduce }
+import ./genes { Gait, GeneSet, all_genes }
+import ./linkage { Linkage, TestCross, linkages, test_cross }
+import ./notebook { Breeder, Notebook }
+import ./tally { tally }
+
+pub type Plan = breed_hybrid(genes: GeneSet) | keep(brood: Int, gait: Gait) | run(TestCross)
+
+pub fn plan(notebook: Notebook) -> Plan {
+  widened = with_one_from_each_pen(notebook)
+  known = deduce(widened)
+  pairs = linkages(notebook, known)
+  uncounted = pairs.filter(it => it.counted == 0).map(it => it.pair)
+  crosses = test_crosses(known).filter(cross => {
+    uncounted.is_empty() or uncounted.any(pair => cross.covers(pair))
+  })
+
+  best = crosses.min_by(cross => -worth(cross, pairs))
+    else return :breed_hybrid(if uncounted.size == pairs.size { all_genes } else { uncounted[0] })
+
+  newest = widened.stock[max(best.hybrid, best.tester)]
+  match newest.brood {
+    some(brood) if newest.id >= notebook.stock.size => :keep(brood, newest.gait)
+    else => :run(best)
+  }
+}
+
+fn with_one_from_each_pen(notebook: Notebook) -> Notebook {
+  var stock = notebook.stock
+  for brood, cross in notebook.crosses {
+    for pen in tally(cross.seen) {
+      stock.push(Breeder { id: stock.size, gait: pen.gait, brood })
+    }
+  }
+
+  Notebook { ..notebook, stock }
+}
+
+// Those between the earliest creatures come first, so a tie goes to the ones already kept.
+fn test_crosses(known: Deductions) -> List<TestCross> {
+  var found = List<TestCross>()
+  for later in 0..known.genomes.size {
+    for earlier in 0..later {
+      if test_cross(known, later, earlier) is some(cross) { found.push(cross) }
+    }
+  }
+
+  found
+}
+
+// More offspring are worth most for the pairs that have the fewest so far.
+fn worth(cross: TestCross, pairs: [Linkage]) -> F64 {
+  pairs.filter(it => cross.covers(it.pair)).sum(it => 1.0 / F64(it.counted + 10))
+}

@@ -1,0 +1,65 @@
+import ./adviser { rate }
+import ./gene_map { Gap, GeneMap }
+import ./genes { all_genes }
+import ./helpers { notebook_with, set }
+import ./level { Level }
+import ./species { Species }
+import ./study { Study }
+import ./verdict { Verdict, mark }
+
+test "the plan is to breed a hybrid, keep it, and cross it with the most recessive mate" {
+  notebook = notebook_with([])
+  founders = notebook.stock[..4]
+  expect plan(Notebook { stock: founders, crosses: [] }) == :breed_hybrid(all_genes)
+  expect plan(Notebook { stock: founders, crosses: notebook.crosses[..1] })
+    == :keep(0, set("hop shuffle bow"))
+  expect plan(notebook) is :run(TestCross { hybrid: 4, tester: 2, .. })
+}
+
+fn most_unlike_founders(notebook: Notebook, genes: GeneSet) -> (Int, Int) {
+  pairs = List.filled_by(36, i => (Int(i / 6), Int(i % 6)))
+  pairs.max_by(((a, b)) => {
+    differing = notebook.stock[a].gait.differences(notebook.stock[b].gait)
+    (differing.within(genes).count(), differing.count())
+  }) else panic("there are pairs")
+}
+
+fn best_answer(notebook: Notebook) -> Species {
+  known = deduce(notebook)
+  order = rate(notebook)[0].order
+  gaps: List<Gap> = [0, 1, 2].map(i => {
+    linkage = linkages(notebook, known)
+      .first_where(it => it.pair.has(order[i]) and it.pair.has(order[i + 1]))
+    (linkage?.percent() else 15).clamp(1, 40)
+  })
+
+  Species { dominant: known.dominant, map: GeneMap { order, gaps } }
+}
+
+fn follow_the_plan(take study: Study) -> Verdict {
+  while study.broods_left() > 0 {
+    match plan(study.notebook()) {
+      :breed_hybrid(genes) => {
+        (mother, father) = most_unlike_founders(study.notebook(), genes)
+        study.cross(mother, father)
+      }
+      :keep(brood, gait) => _ = study.keep(brood, gait)
+      :run(cross) => study.cross(cross.hybrid, cross.tester)
+    }
+
+    study.sort_rest()
+  }
+
+  study.hand_in(best_answer(study.notebook()))
+  outcome = study.outcome() else panic("it was handed in")
+  mark(outcome.answer, outcome.truth)
+}
+
+test "each level has enough broods for a student who follows the plan" {
+  set_time_limit(120s)
+  level = each(Level.all)
+  verdicts = List.filled_by(50, i => follow_the_plan(Study(level, i + 1)))
+  expect verdicts.all(it => it.has_dominance())
+  expect verdicts.count(it => it.has_order) >= 47
+  expect verdicts.count(it => it.has_spacing) >= 40
+}

@@ -1,0 +1,40 @@
+import test_tabs { BrowserTab, css }
+import ../player { breed_hybrid, open_study, run_test_crosses, start_first_parade }
+
+with test_tabs
+
+fn headline(tab: BrowserTab) -> Text { tab.texts(css(".hint strong")).join("") }
+
+test "the adviser leads the student from the first brood to a test cross" {
+  tab = start_first_parade()
+  tab.click("Sort the rest for me")
+  expect headline(tab) == "Keep one of brood 1 from the pens below."
+  tab.click(css(".pen button"))
+  expect headline(tab) == "Now find Gladys the mate with the most recessive forms."
+  tab.click("Agatha")
+  tab.click("Cross Gladys × Agatha")
+  tab.click("Sort the rest for me")
+  expect headline(tab) == "Rare walks take big numbers. I'd cross Gladys × Agatha next."
+}
+
+test "the adviser says what two founders would show" {
+  tab = open_study()
+  tab.click("Agatha")
+  expect tab.is_disabled("Pick a mate for Agatha")
+  tab.click("Dotty")
+  expect headline(tab) == "Those two differ in 2 of the 4 genes."
+  expect tab.has_text(css(".hint"), "hybrids for hop and shuffle,")
+}
+
+test "the adviser says how good a mate is for a hybrid" {
+  tab = breed_hybrid()
+  tab.click("Basil")
+  expect headline(tab) == "That brood would be hard to read."
+  tab.click("Clement")
+  expect headline(tab) == "A test cross for 3 of the 4 genes."
+  expect tab.has_text(css(".hint"), "Clement is recessive in hop, swivel and bow,")
+}
+
+test "the adviser suggests no cross once the broods are spent" {
+  expect headline(run_test_crosses(4)) == "That was your last brood."
+}
