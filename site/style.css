@@ -36,3 +36,5 @@ html { background: var(--paper) }
 .padded > *, .padded h2, .padded h3 { margin: 0 }
 .padded h2 { font-family: var(--font-heading); font-size: 23px }
 .padded [role="tabpanel"] { margin: 0; padding: 0 }
+
+.remark { padding: 10px 14px; border-radius: 14px; background: var(--paper) }

@@ -24,3 +24,10 @@ h1 em { display: inline-block; color: #c2344d; rotate: -7deg; translate: 0 -3px 
 }
 
 .egg.spent { border-style: dotted; background: none; opacity: 0.4 }
+
+.desk {
+  display: grid;
+  grid-template-columns: repeat(auto-fit, minmax(min(100%, 520px), 1fr));
+  align-items: start;
+  gap: 18px;
+}

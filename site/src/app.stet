@@ -1,6 +1,7 @@
 // A genetics puzzle: cross creatures with silly walks, count their offspring, and map their genes.
 import widgets/toasts
 import ./game
+import ./views/tally_sheet { TallySheet }
 import ./views/pens { Pens }
 import ./views/stage { Stage }
 
@@ -15,6 +16,9 @@ view Page() {
     </header>
     <Stage/>
     <Pens key={game.notebook.crosses.size}/>
+    <div class="desk">
+      <TallySheet key={game.notebook.crosses.size}/>
+    </div>
     <toasts.ToastList/>
   </main>
 }

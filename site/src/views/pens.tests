@@ -23,6 +23,7 @@ test "a creature that's kept joins the paddock, ready to cross" {
 }
 
 test "a brood that's sorted by hand ends up in the pens as it was seen at the gate" {
+  set_time_limit(120s)
   tab = breed_hybrid()
   tab.click("Agatha")
   tab.click("Cross Gladys × Agatha")

@@ -1,0 +1,25 @@
+.stack { --gap: 12px }
+dl { display: grid; grid-template-columns: auto 1fr; align-items: center; gap: 2px 12px; margin: 0 }
+dt { color: inherit; font: 700 16px var(--font-heading) }
+dt, dd { margin: 0 }
+
+.lens { display: flex; flex-wrap: wrap; align-items: center; gap: 0 16px }
+.lens label { display: flex; align-items: center; gap: 6px; padding-block: 6px; color: var(--gene); font-weight: 700 }
+
+.counts :global(:is(td, th)) { height: auto; padding: 5px 8px }
+.counts :global(td:last-child) { width: 34% }
+
+.share {
+  position: relative;
+  isolation: isolate;
+  display: flex;
+  flex-wrap: wrap;
+  align-items: center;
+  justify-content: space-between;
+  padding: 1px 6px;
+  font-size: 13px;
+}
+
+.bar { position: absolute; inset: 0 auto 0 0; z-index: -1; border-radius: 4px; background: var(--grass); transition: width 0.3s }
+.mixed .bar { background: var(--gold) }
+small { color: var(--muted-foreground); font-size: 12px }

@@ -1,0 +1,118 @@
+// The offspring of each cross, counted by whichever genes the student chooses.
+import fields
+import extra/data_table
+import widgets/tabs
+import ../game
+import ../readings { reading_of }
+import ../rules/genes { Gait, Gene, GeneSet, all_genes, all_sets }
+import ../rules/linkage { test_cross }
+import ../rules/notebook { Cross }
+import ../rules/tally { tally_by }
+import ../words { name_of }
+import ./chips { Chips }
+import ./professor { Professor }
+
+// It opens at the newest brood's cross.
+pub view TallySheet() {
+  live pools = game.notebook.pooled()
+  var shown = newest_pool() else 0
+
+  <section class="panel padded tally" aria-label="Tally">
+    <h2>"The tally"</h2>
+    if @pools.get(@shown) is some(cross) {
+      <tabs.Tabs
+        id="crosses"
+        aria-label="Crosses"
+        items={List.filled_by(@pools.size, i => Int(i))}
+        selected={@shown}
+        on.select={@shown = value}
+      >
+        view label(i) { "{name_of(@pools[i].mother)} × {name_of(@pools[i].father)}" }
+      </tabs.Tabs>
+      <tabs.Panel id="crosses" class="stack"><CrossTally key={@shown} cross={cross}/></tabs.Panel>
+    } else {
+      <p class="empty">
+        "Nothing to count yet. Cross two creatures, and their young will be tallied here."
+      </p>
+    }
+  </section>
+}
+
+fn newest_pool() -> Int? {
+  newest = try game.notebook.crosses.last()
+  game.notebook.pooled().find_where(pool => pool.is_between(newest.mother, newest.father))
+}
+
+view CrossTally(cross: Cross) {
+  var genes = all_genes
+
+  <dl>
+    for id in [cross.mother, cross.father] {
+      <dt>{name_of(id)}</dt>
+      <dd><Chips gait={game.notebook.stock[id].gait}/></dd>
+    }
+  </dl>
+  <div class="lens" role="group" aria-label="Count by">
+    "Count by"
+    for gene in Gene.all {
+      <label class="gene-{gene.name}">
+        <input
+          type="checkbox"
+          aria-label="Count by {gene.name}"
+          checked={@genes.has(gene)}
+          disabled={@genes.list() == [gene]}
+          on.change={@genes = @genes.toggled(gene)}
+        />
+        {gene.name}
+      </label>
+    }
+  </div>
+  <Professor class="remark reading">{reading_of(cross, game.known, @genes)}</Professor>
+  <Counts cross={cross} genes={@genes}/>
+}
+
+pub data Row { gait: Gait, count: Int }
+pub Row is fields.Fields
+
+// A walk that never turned up is the rarest of all, so it's listed too unless that makes sixteen.
+fn rows_for(seen: [Gait], genes: GeneSet) -> List<Row> {
+  rows = tally_by(seen, genes).map(pen => Row { gait: pen.gait, count: pen.count })
+  if genes == all_genes { return rows }
+  missing =
+    all_sets.filter(gait => gait.within(genes) == gait and rows.all(row => row.gait != gait))
+  rows + missing.map(gait => Row { gait, count: 0 })
+}
+
+view Counts(cross: Cross, genes: GeneSet) {
+  live rows = rows_for(cross.seen, genes)
+  live largest = max(1, @rows.map(row => row.count).max() else 0)
+  live trial = test_cross(game.known, cross.mother, cross.father)
+  live columns = [
+    data_table.column("walk", "Walk", has_data: false),
+    data_table.column("count", "Count"),
+    data_table.column("share", "Share of {cross.seen.size}", has_data: false),
+  ]
+  live table = data_table.table(@rows, row => "{row.gait.bits}", @columns, default_sort: "-count")
+
+  <data_table.Table class="counts" table={@table} label="Offspring" empty="None yet." cards={false}>
+    view cell(row, field) {
+      match field {
+        "walk" => <Chips gait={row.gait} genes={genes}/>
+        "count" => <strong>"{row.count}"</strong>
+        else => {
+          is_mixed =
+            @trial is some(trial) and trial.covers(genes) and not trial.is_parental(row.gait, genes)
+          <Share count={row.count} largest={@largest} total={cross.seen.size} is_mixed={is_mixed}/>
+        }
+      }
+    }
+  </data_table.Table>
+}
+
+view Share(count: Int, largest: Int, total: Int, is_mixed: Bool) {
+  <div class="share" class.mixed={is_mixed}>
+    <span class="bar" style.width="{100 * count / largest}%"></span>
+    if total > 0 { "{(100.0 * F64(count) / F64(total)).to_fixed(1)}% " }
+    if is_mixed { <small>"crossover"</small> }
+  </div>
+}

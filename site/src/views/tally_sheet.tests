@@ -1,0 +1,54 @@
+import test_tabs { BrowserTab, css }
+import ../player { breed_hybrid, run_test_crosses, start_first_parade }
+
+with test_tabs
+
+fn reading(tab: BrowserTab) -> Text { tab.texts(css(".reading")).join("") }
+
+// The figures in these tests were added up by hand from the three broods' pens.
+test "three broods of one cross are tallied together, commonest first" {
+  tab = run_test_crosses(3)
+  expect tab.texts(css(".counts td strong")).join(" ") == "42 38 16 11 10 9 8 7 5 2 1 1"
+  expect tab.is_visible("Share of 150") and tab.count(css(".share.mixed")) == 10
+  tab.click("Dotty × Enid")
+  expect tab.texts(css(".counts tbody tr")) == ["hops shuffles faces front stands tall 50 100.0%"]
+  expect tab.texts(css(".tally dd"))
+    == ["hops shuffles swivels bows", "never hops strides faces front stands tall"]
+}
+
+test "counting by three genes finds the middle one, and by two their distance" {
+  tab = run_test_crosses(3)
+  tab.click("Count by swivel")
+  expect tab.texts(css(".counts td strong")).join(" ") == "52 47 21 12 10 7 1 0"
+  expect reading(tab)
+    .ends_with("bow is swapped alone least often, which puts it between hop and shuffle.")
+
+  tab.click("Count by shuffle")
+  expect tab.texts(css(".counts tbody tr")) == [
+    "never hops stands tall 62 41.3%",
+    "hops bows 54 36.0%",
+    "never hops bows 22 14.7% crossover",
+    "hops stands tall 12 8.0% crossover",
+  ]
+  expect reading(tab).starts_with("Crossovers parted hop and bow in 34 of these 150, or 23%.")
+  expect tab.attribute(css("tr:nth-child(3) .bar"), "style")?.contains("35%") == true
+
+  tab.click("Count by bow")
+  expect tab.is_disabled("Count by hop")
+}
+
+test "a gene that the mate hides gives no crossovers" {
+  tab = breed_hybrid()
+  for target in ["Clement", "Cross Gladys × Clement", "Sort the rest for me"] { tab.click(target) }
+  expect reading(tab).starts_with("This cross only tests hop, swivel and bow.")
+  expect tab.count(css(".share.mixed")) == 0
+  tab.click("Count by shuffle")
+  expect tab.count(css(".share.mixed")) == 6
+}
+
+test "nothing is tallied until it has been sorted" {
+  tab = start_first_parade()
+  tab.click("Count by hop")
+  expect tab.texts(css(".counts td strong")) == List.filled(8, "0")
+  expect reading(tab) == "Nobody from this cross has been sorted yet."
+}
