@@ -1,6 +1,7 @@
 // A genetics puzzle: cross creatures with silly walks, count their offspring, and map their genes.
 import widgets/toasts
 import ./game
+import ./views/map_editor { MapEditor }
 import ./views/tally_sheet { TallySheet }
 import ./views/pens { Pens }
 import ./views/stage { Stage }
@@ -18,6 +19,7 @@ view Page() {
     <Pens key={game.notebook.crosses.size}/>
     <div class="desk">
       <TallySheet key={game.notebook.crosses.size}/>
+      <MapEditor/>
     </div>
     <toasts.ToastList/>
   </main>

@@ -4,17 +4,20 @@ import storage
 import widgets/toasts
 import ./words { name_of }
 import ./rules/deduction { deduce }
-import ./rules/genes { Gait }
+import ./rules/draft { Draft }
+import ./rules/gene_map { Gap, Order }
+import ./rules/genes { Gait, Gene }
 import ./rules/study { Study, StudyNumber, last_number }
 
 pub const step_time = 400ms
 
-data Progress is Json { study: Study }
+data Progress is Json { study: Study, draft: Draft = Draft {} }
 
 var first_visit = Progress { study: Study(:practical, random_number()) }
 live progress = storage.slot("progress", @first_visit)
 
 pub live study = @progress.value.study
+pub live draft = @progress.value.draft
 pub live notebook = @study.notebook()
 pub live known = deduce(@notebook)
 pub live queue = @study.queue()
@@ -72,3 +75,11 @@ task march {
     _ = @progress.change(it => it.study.sort_lookalike())
   }
 }
+
+pub fn name_dominant(gene: Gene, is_silly: Bool) {
+  @progress.change(it => it.draft.name_dominant(gene, is_silly))
+}
+
+pub fn set_order(order: Order) { @progress.change(it => it.draft.map.order = order) }
+
+pub fn set_gap(index: Int, gap: Gap) { @progress.change(it => it.draft.map.gaps[index] = gap) }

@@ -42,3 +42,8 @@ pub fn run_test_crosses(count: Int) -> BrowserTab {
 
   tab
 }
+
+pub fn move_gene(tab: BrowserTab, gene: Str, arrows: Str) {
+  tab.focus("Move {gene}")
+  for key in "space {arrows} space".split(' ') { tab.press(key) }
+}

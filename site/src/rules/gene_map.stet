@@ -4,10 +4,11 @@ import ./genes { Gene }
 
 pub type Order = List<Gene> where it.size == 4 and Gene.all.all(gene => it.has(gene))
 
+pub const narrowest_gap = 5
 pub const widest_gap = 40
 
 // A gap is in map units, each of which is a 1% chance of a crossover between two neighbors.
-pub type Gap = Int where 1 <= it <= widest_gap
+pub type Gap = Int where narrowest_gap <= it <= widest_gap
 pub type Gaps = List<Gap> where it.size == 3
 
 pub data GeneMap is Json { order: Order, gaps: Gaps }

@@ -30,7 +30,7 @@ fn best_answer(notebook: Notebook) -> Species {
   gaps: List<Gap> = [0, 1, 2].map(i => {
     linkage = linkages(notebook, known)
       .first_where(it => it.pair.has(order[i]) and it.pair.has(order[i + 1]))
-    (linkage?.percent() else 15).clamp(1, 40)
+    (linkage?.percent() else 15).clamp(5, 40)
   })
 
   Species { dominant: known.dominant, map: GeneMap { order, gaps } }

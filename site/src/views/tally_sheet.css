@@ -7,7 +7,9 @@ dt, dd { margin: 0 }
 .lens label { display: flex; align-items: center; gap: 6px; padding-block: 6px; color: var(--gene); font-weight: 700 }
 
 .counts :global(:is(td, th)) { height: auto; padding: 5px 8px }
-.counts :global(td:last-child) { width: 34% }
+.counts :global(table) { table-layout: fixed; width: 100% }
+.counts :global(th:nth-child(2)) { width: 72px }
+.counts :global(th:nth-child(3)) { width: 32% }
 
 .share {
   position: relative;

@@ -1,0 +1,28 @@
+// The answer that the student is working on.
+import json { Json }
+import ./gene_map { GeneMap }
+import ./genes { Gene, GeneSet, all_genes, no_genes }
+import ./species { Species }
+
+pub data Draft is Json {
+  // The genes whose dominant form has been named, and those of them in which it's the silly one.
+  named: GeneSet = no_genes,
+  dominant: GeneSet = no_genes,
+  map: GeneMap = GeneMap { order: [:hop, :shuffle, :swivel, :bow], gaps: [15, 15, 15] },
+}
+
+pub fn Draft.says_dominant(self, gene: Gene, is_silly: Bool) -> Bool {
+  @named.has(gene) and @dominant.has(gene) == is_silly
+}
+
+pub fn Draft.name_dominant(edit self, gene: Gene, is_silly: Bool) {
+  claim @says_dominant(gene, is_silly)
+
+  if not @named.has(gene) { @named = @named.toggled(gene) }
+  if @dominant.has(gene) != is_silly { @dominant = @dominant.toggled(gene) }
+}
+
+// Gives none until all four dominant forms have been named.
+pub fn Draft.answer(self) -> Species? {
+  if @named == all_genes { Species { dominant: @dominant, map: @map } } else { none }
+}
