@@ -83,3 +83,5 @@ pub fn name_dominant(gene: Gene, is_silly: Bool) {
 pub fn set_order(order: Order) { @progress.change(it => it.draft.map.order = order) }
 
 pub fn set_gap(index: Int, gap: Gap) { @progress.change(it => it.draft.map.gaps[index] = gap) }
+
+pub fn put_forward() { @progress.change(it => it.draft.put_forward()) }

@@ -21,6 +21,14 @@ pub fn gene_names(genes: GeneSet) -> Text { listed(genes.list().map(gene => "{ge
 
 pub fn describe(gait: Gait) -> Text { listed(Gene.all.map(gene => "{gene.form(gait.has(gene))}")) }
 
+// A count of offspring never makes a map certain or impossible, so this never says that it does.
+pub fn chance_text(chance: F64) -> Text {
+  if chance > 0.99 { return ">99%" }
+  if chance < 0.01 { return "<1%" }
+  "{(chance * 100.0).to_fixed(0)}%"
+}
+
+expect [0.004, 0.256, 0.996].map(chance_text) == ["<1%", "26%", ">99%"]
 expect name_of(19) == "Tarquin" and name_of(21) == "Basil 2"
 expect gene_names(GeneSet { bits: 8 }) == "bow" and gene_names(GeneSet { bits: 9 }) == "hop and bow"
 expect describe(GeneSet { bits: 9 }) == "hops, strides, faces front and bows"

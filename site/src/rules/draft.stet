@@ -1,6 +1,6 @@
 // The answer that the student is working on.
 import json { Json }
-import ./gene_map { GeneMap }
+import ./gene_map { GeneMap, Order, is_same_order }
 import ./genes { Gene, GeneSet, all_genes, no_genes }
 import ./species { Species }
 
@@ -9,6 +9,8 @@ pub data Draft is Json {
   named: GeneSet = no_genes,
   dominant: GeneSet = no_genes,
   map: GeneMap = GeneMap { order: [:hop, :shuffle, :swivel, :bow], gaps: [15, 15, 15] },
+  // The orders that the adviser has been asked to rate.
+  rivals: List<Order> = [],
 }
 
 pub fn Draft.says_dominant(self, gene: Gene, is_silly: Bool) -> Bool {
@@ -20,6 +22,12 @@ pub fn Draft.name_dominant(edit self, gene: Gene, is_silly: Bool) {
 
   if not @named.has(gene) { @named = @named.toggled(gene) }
   if @dominant.has(gene) != is_silly { @dominant = @dominant.toggled(gene) }
+}
+
+pub fn Draft.has_rival(self, order: Order) -> Bool { @rivals.any(it => is_same_order(it, order)) }
+
+pub fn Draft.put_forward(edit self) {
+  if not @has_rival(@map.order) { @rivals.push(@map.order) }
 }
 
 // Gives none until all four dominant forms have been named.

@@ -5,6 +5,7 @@ import ../rules/gene_map { Order, narrowest_gap, widest_gap }
 import ../rules/genes { Gene }
 import ../rules/linkage { linkages }
 import ./chromosome { Chromosome }
+import ./rivals { RateButton, Rivals }
 
 pub view MapEditor() {
   <section class="panel padded" aria-label="Your answer">
@@ -18,6 +19,8 @@ pub view MapEditor() {
     <div class="gaps">
       for index in 0..3 { <GapSlider index={index}/> }
     </div>
+    <Rivals/>
+    <div class="row"><RateButton/></div>
   </section>
 }
 
