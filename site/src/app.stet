@@ -1,13 +1,15 @@
 // A genetics puzzle: cross creatures with silly walks, count their offspring, and map their genes.
+import widgets/dialog
 import widgets/toasts
 import ./game
+import ./views/results { Results }
 import ./views/map_editor { MapEditor }
 import ./views/tally_sheet { TallySheet }
 import ./views/pens { Pens }
 import ./views/stage { Stage }
 
 view Page() {
-  <main class="light">
+  <main class="light" id="top">
     <header>
       <hgroup>
         <h1>"Genes for a " <em>"Silly"</em> " Walk"</h1>
@@ -15,12 +17,14 @@ view Page() {
       </hgroup>
       <Eggs/>
     </header>
+    if game.outcome is some(outcome) { <Results outcome={outcome}/> }
     <Stage/>
     <Pens key={game.notebook.crosses.size}/>
     <div class="desk">
       <TallySheet key={game.notebook.crosses.size}/>
-      <MapEditor/>
+      if not game.is_over { <MapEditor/> }
     </div>
+    <dialog.ConfirmDialog/>
     <toasts.ToastList/>
   </main>
 }

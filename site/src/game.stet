@@ -20,13 +20,15 @@ pub live study = @progress.value.study
 pub live draft = @progress.value.draft
 pub live notebook = @study.notebook()
 pub live known = deduce(@notebook)
+pub live outcome = @study.outcome()
+pub live is_over = @outcome is not none
 pub live queue = @study.queue()
 pub live is_parading = not @queue.is_empty()
 pub live has_newcomer = @study.has_newcomer()
 
 // Another tab may have started a new study, which lacks a creature that was picked in this one.
 var picked: List<Int> = []
-pub live parents = @picked.filter(id => id < @notebook.stock.size)
+pub live parents = @picked.filter(id => id < @notebook.stock.size and not @is_over)
 
 pub fn random_number() -> StudyNumber { 1 + Random.below(last_number) }
 
@@ -85,3 +87,9 @@ pub fn set_order(order: Order) { @progress.change(it => it.draft.map.order = ord
 pub fn set_gap(index: Int, gap: Gap) { @progress.change(it => it.draft.map.gaps[index] = gap) }
 
 pub fn put_forward() { @progress.change(it => it.draft.put_forward()) }
+
+pub fn hand_in() {
+  @progress.change(it => {
+    if it.draft.answer() is some(answer) { it.study.hand_in(answer) }
+  })
+}

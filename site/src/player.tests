@@ -47,3 +47,12 @@ pub fn move_gene(tab: BrowserTab, gene: Str, arrows: Str) {
   tab.focus("Move {gene}")
   for key in "space {arrows} space".split(' ') { tab.press(key) }
 }
+
+pub fn name_dominant(tab: BrowserTab, forms: Str) {
+  for form in forms.split_text(", ") { tab.click("{form} is dominant") }
+}
+
+pub fn hand_in(tab: BrowserTab) {
+  tab.click("Hand in")
+  tab.click("Hand it in")
+}

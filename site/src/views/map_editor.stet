@@ -5,6 +5,7 @@ import ../rules/gene_map { Order, narrowest_gap, widest_gap }
 import ../rules/genes { Gene }
 import ../rules/linkage { linkages }
 import ./chromosome { Chromosome }
+import ./hand_in { HandIn }
 import ./rivals { RateButton, Rivals }
 
 pub view MapEditor() {
@@ -20,7 +21,7 @@ pub view MapEditor() {
       for index in 0..3 { <GapSlider index={index}/> }
     </div>
     <Rivals/>
-    <div class="row"><RateButton/></div>
+    <div class="row"><RateButton/><HandIn/></div>
   </section>
 }
 

@@ -18,7 +18,9 @@
   cursor: pointer;
 }
 
-.candidate:hover, .candidate[aria-pressed="true"] {
+.candidate:disabled { color: inherit; opacity: 1; cursor: default }
+
+.candidate:enabled:hover, .candidate[aria-pressed="true"] {
   background: radial-gradient(closest-side, rgb(255 252 225 / 0.95), transparent) top / 100% 75% no-repeat;
 }
 

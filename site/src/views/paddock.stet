@@ -4,6 +4,8 @@ import ../game
 import ../rules/notebook { Breeder }
 import ../words { describe, name_of }
 import ./chips { Chips }
+import ../rules/verdict { turned_like }
+import ./genome_figure { GenomeFigure }
 import ./walker { Portrait }
 
 pub view Paddock() {
@@ -17,10 +19,10 @@ view Candidate(breeder: Breeder) {
 
   <button
     class="plain candidate"
-    id="creature-{breeder.id}"
     aria-label={name_of(breeder.id)}
     aria-description="{origin(breeder)}. It {describe(breeder.gait)}."
     aria-pressed={@is_picked}
+    disabled={game.is_over}
     on.click={game.toggle_parent(breeder.id)}
   >
     <Portrait class="figure" gait={breeder.gait} look={breeder.id}/>
@@ -29,6 +31,10 @@ view Candidate(breeder: Breeder) {
       <strong>{name_of(breeder.id)}</strong>
       <small>{origin(breeder)}</small>
       <Chips gait={breeder.gait} is_square={true}/>
+      if game.outcome is some(outcome) {
+        order = turned_like(outcome.truth.map, outcome.answer.map).order
+        <GenomeFigure genome={outcome.genomes[breeder.id]} order={order}/>
+      }
     </span>
   </button>
 }

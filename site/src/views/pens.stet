@@ -58,7 +58,7 @@ view PenCard(brood: Int, pen: Pen) {
     <button
       class="small"
       aria-label="Keep one that {describe(pen.gait)}"
-      disabled={@kept == pen.count}
+      disabled={@kept == pen.count or game.is_over}
       on.click={game.keep(brood, pen.gait)}
     >
       "Keep one"

@@ -3,6 +3,7 @@ import ../game
 import ./matchmaker { Matchmaker }
 import ./paddock { Paddock }
 import ./parade { Parade }
+import ./professor { Professor }
 import ./scenery { Scenery }
 import ./sorter { Sorter }
 
@@ -13,7 +14,16 @@ pub view Stage() {
       if game.is_parading { <Parade/> } else { <Paddock/> }
     </div>
     <div class="controls">
-      if game.is_parading { <Sorter/> } else { <Matchmaker/> }
+      if game.is_parading {
+        <Sorter/>
+      } else if game.is_over {
+        <Professor>
+          "Now you can see the two chromosomes that each creature carried all along. A filled bead"
+          " is a gene's silly form, and a hollow bead is its plain one."
+        </Professor>
+      } else {
+        <Matchmaker/>
+      }
     </div>
   </section>
 }

@@ -1,0 +1,1 @@
+.obstacle { flex-basis: 100%; text-align: right }

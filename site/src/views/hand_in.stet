@@ -1,0 +1,38 @@
+// The button that ends a study.
+import icons { Icon }
+import widgets/dialog
+import ../game
+import ../words { gene_names }
+
+live obstacle: Text? = if game.draft.answer() is none {
+  "To hand in, first name the dominant form of {gene_names(game.draft.named.opposite())}."
+} else if game.is_parading {
+  "To hand in, first finish sorting the brood."
+} else {
+  none
+}
+
+action hand_in() {
+  skip if running
+
+  left = game.study.broods_left()
+  reminder = if left > 0 { " You still have {left.with_noun("brood", "broods")}." } else { "" }
+  detail = "You'll see the truth, and this study will be over.{reminder}"
+  if await dialog.confirm(
+    "Hand in your answer?",
+    detail: detail,
+    accept: "Hand it in",
+    decline: "Not yet",
+  ) {
+    game.hand_in()
+    Window.focus("results")
+    Window.scroll_to("top")
+  }
+}
+
+pub view HandIn() {
+  <button class="primary end" disabled={@obstacle is not none} on.click={hand_in()}>
+    <Icon name={icons.award}/>"Hand in"
+  </button>
+  if @obstacle is some(obstacle) { <small class="obstacle muted">{obstacle}</small> }
+}

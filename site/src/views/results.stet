@@ -1,0 +1,130 @@
+// The marks, and the truth beside the student's answer.
+import icons { Icon }
+import ../game
+import ../rules/adviser { rate }
+import ../rules/gene_map { Order, is_same_order }
+import ../rules/genes { GeneSet, no_genes }
+import ../rules/species { Species }
+import ../rules/study { Outcome }
+import ../rules/verdict { Verdict, mark, tolerance, turned_like }
+import ../words { chance_text, gene_names }
+import ./chips { Chip }
+import ./chromosome { Chromosome }
+import ./professor { Professor }
+
+table headline(rosettes: Int) -> Str {
+  3    => "A triumph of silly science!"
+  2    => "A great stride forward."
+  1    => "A shuffle in the right direction."
+  else => "A magnificent stumble."
+}
+
+pub view Results(outcome: Outcome) {
+  live verdict = mark(outcome.answer, outcome.truth)
+  live truth = Species { ..outcome.truth, map: turned_like(outcome.truth.map, outcome.answer.map) }
+
+  <section class="panel results" id="results" aria-label="Results" tabindex="-1">
+    <h2>{headline(@verdict.rosettes())}</h2>
+    <Rosettes verdict={@verdict}/>
+    <div class="comparison">
+      <SpeciesFigure
+        class="yours"
+        title="Your answer"
+        species={outcome.answer}
+        mistakes={@verdict.mistaken_genes}
+      />
+      <SpeciesFigure class="truth" title="The truth" species={@truth}/>
+    </div>
+    <Professor class="remark hindsight">{hindsight(outcome)}</Professor>
+  </section>
+}
+
+view Rosettes(verdict: Verdict) {
+  <ul>
+    <Rosette title="Dominance" is_won={verdict.has_dominance()}>
+      if verdict.has_dominance() {
+        "All four are right."
+      } else {
+        "Wrong for {gene_names(verdict.mistaken_genes)}."
+      }
+    </Rosette>
+    <Rosette title="Order" is_won={verdict.has_order}>
+      if verdict.has_order { "Every gene is in its place." } else { "Wrong, from either end." }
+    </Rosette>
+    <Rosette title="Spacing" is_won={verdict.has_spacing}>
+      if verdict.has_spacing {
+        "Every gap is within {tolerance} units."
+      } else if verdict.has_order {
+        "A gap is out by more than {tolerance} units."
+      } else {
+        "This needs the right order first."
+      }
+    </Rosette>
+  </ul>
+}
+
+view Rosette(title: Str, is_won: Bool, children: view()) {
+  <li class="rosette" class.won={is_won}>
+    <svg viewBox="-32 -32 64 86" role="img" aria-label={if is_won { "Won" } else { "Missed" }}>
+      <path
+        class="ribbon"
+        d="M -14 10 L -24 48 L -13 44 L -6 53 L 0 20 L 6 53 L 13 44 L 24 48 L 14 10 Z"
+      />
+      <circle class="frill" r="23" pathLength="14"/>
+      <circle class="medal" r="20"/>
+      <path
+        class="sign"
+        d={if is_won { "M -9 1 L -3 8 L 9 -7" } else { "M -7 -7 L 7 7 M 7 -7 L -7 7" }}
+      />
+    </svg>
+    <p><strong>{title}</strong> <span>children()</span></p>
+  </li>
+}
+
+view SpeciesFigure(title: Str, species: Species, mistakes: GeneSet = no_genes, ...figure) {
+  <figure ...>
+    <figcaption>{title} <small>", with each gene's dominant form"</small></figcaption>
+    <Chromosome map={species.map}/>
+    <div class="labels">
+      for place, gene in species.map.order key gene {
+        if place > 0 {
+          <small class="gap">
+            "{species.map.gaps[place - 1]}" <span class="wide-only">" units"</span>
+          </small>
+        }
+        <div class="label">
+          <Chip gene={gene} is_silly={species.dominant.has(gene)}/>
+          if mistakes.has(gene) {
+            <small class="danger"><Icon name={icons.x}/>"recessive"</small>
+          }
+        </div>
+      }
+    </div>
+  </figure>
+}
+
+fn hindsight(outcome: Outcome) -> Text {
+  (drawn, actual) = (outcome.answer.map.order, outcome.truth.map.order)
+  (ours, theirs) = (chance_of(drawn), chance_of(actual))
+  opening = "From the {game.notebook.seen_count()} offspring that you sorted, I'd have rated your"
+    + " order at {chance_text(ours)}"
+  if is_same_order(drawn, actual) {
+    "{opening}. "
+      + if ours > 0.75 { "That's evidence, not luck." } else { "Luck was on your side!" }
+  } else {
+    moral = if ours > 0.5 {
+      "You read the evidence well, and chance misled us both."
+    } else if theirs > 0.5 {
+      "The clues were in the tally. Have another look below."
+    } else {
+      "It would have taken more test crosses to tell."
+    }
+
+    "{opening}, and the true one at {chance_text(theirs)}. {moral}"
+  }
+}
+
+fn chance_of(order: Order) -> F64 {
+  rating = rate(game.notebook).first_where(it => is_same_order(it.order, order))
+  rating?.chance else panic("every order is rated")
+}

@@ -1,0 +1,63 @@
+import test_tabs { css }
+import ../player { hand_in, move_gene, name_dominant, run_test_crosses, start_first_parade }
+
+with test_tabs
+
+test "a right answer wins every rosette, though it's drawn from the other end" {
+  set_time_limit(120s)
+  tab = run_test_crosses(3)
+  name_dominant(tab, "hops, shuffles, faces front, stands tall")
+  move_gene(tab, "Hop", "right right right")
+  move_gene(tab, "Swivel", "left")
+  tab.type("Gap from bow to hop", "23")
+  hand_in(tab)
+  expect tab.is_visible("A triumph of silly science!") and tab.count(css(".rosette.won")) == 3
+  expect tab.is_focused(css("#results"))
+  expect tab.texts(css(".labels")) == [
+    "faces front 15 units shuffles 15 units stands tall 23 units hops",
+    "faces front 18 units shuffles 11 units stands tall 24 units hops",
+  ]
+  expect tab.has_text(
+    css(".hindsight"),
+    "the 200 offspring that you sorted, I'd have rated your order at >99%.",
+  )
+}
+
+test "a wrong answer is told where it's wrong" {
+  tab = run_test_crosses(3)
+  name_dominant(tab, "hops, strides, faces front, bows")
+  hand_in(tab)
+  expect tab.is_visible("A magnificent stumble.") and tab.count(css(".rosette.won")) == 0
+  expect tab.texts(css(".rosette span")) == [
+    "Wrong for shuffle and bow.",
+    "Wrong, from either end.",
+    "This needs the right order first.",
+  ]
+  expect tab.has_text(css(".hindsight"), "your order at <1%, and the true one at >99%. The clues")
+}
+
+test "an answer can't be handed in half done, and the student can back out" {
+  tab = start_first_parade()
+  name_dominant(tab, "hops, bows")
+  expect tab.is_disabled("Hand in") and tab.has_text(css(".obstacle"), "of shuffle and swivel.")
+  name_dominant(tab, "strides, swivels")
+  expect tab.is_disabled("Hand in") and tab.has_text(css(".obstacle"), "finish sorting")
+  tab.click("Sort the rest for me")
+  tab.click("Hand in")
+  expect tab.has_text(css("dialog"), "You still have 4 broods.")
+  tab.click("Not yet")
+  expect tab.count(css("#results")) == 0 and tab.count(css(".genome")) == 0
+}
+
+test "a finished study shows each creature's chromosomes, and stays finished" {
+  tab = run_test_crosses(0)
+  name_dominant(tab, "hops, strides, faces front, bows")
+  hand_in(tab)
+  tab.reload()
+  expect tab.count(css("#results")) == 1 and not tab.is_visible("Hand in")
+  expect tab.is_disabled("Agatha") and tab.is_disabled(css(".pen button"))
+
+  // Gladys has all of Dotty's silly forms on one chromosome, and Enid's plain ones on the other.
+  expect tab.count(css("[aria-label=Gladys] .genome .silly")) == 4
+  expect tab.count(css("[aria-label=Gladys] .genome .silly[cy='11']")) == 4
+}
