@@ -34,7 +34,7 @@ html { background: var(--paper) }
 .padded { display: flex; flex-direction: column; gap: 12px; padding: 14px clamp(12px, 2vw, 18px) 18px }
 .padded > header { display: flex; flex-wrap: wrap; align-items: center; gap: 4px 20px }
 .padded > *, .padded h2, .padded h3 { margin: 0 }
-.padded h2 { font-family: var(--font-heading); font-size: 23px }
+.padded h2, dialog h2 { font-family: var(--font-heading); font-size: 23px }
 .padded [role="tabpanel"] { margin: 0; padding: 0 }
 
 .remark { padding: 10px 14px; border-radius: 14px; background: var(--paper) }

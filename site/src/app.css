@@ -13,7 +13,7 @@ h1 { font-size: clamp(26px, 4vw, 36px); line-height: 1.15 }
 h1 em { display: inline-block; color: #c2344d; rotate: -7deg; translate: 0 -3px }
 
 .eggs { display: flex; align-items: center; gap: 3px }
-.eggs strong { margin-left: 6px }
+.caption { display: grid; margin-left: 8px; line-height: 1.25 }
 
 .egg {
   width: 18px;

@@ -8,6 +8,7 @@ import ./rules/draft { Draft }
 import ./rules/gene_map { Gap, Order }
 import ./rules/genes { Gait, Gene }
 import ./rules/study { Study, StudyNumber, last_number }
+import ./rules/level
 
 pub const step_time = 400ms
 
@@ -31,6 +32,16 @@ var picked: List<Int> = []
 pub live parents = @picked.filter(id => id < @notebook.stock.size and not @is_over)
 
 pub fn random_number() -> StudyNumber { 1 + Random.below(last_number) }
+
+// Without this, a reload before the first cross would deal different founders.
+task save_first_visit {
+  if @progress.found is none { @progress.set(@first_visit) }
+}
+
+pub fn begin(level: level.Level, number: StudyNumber) {
+  @progress.set(Progress { study: Study(level, number) })
+  @picked = []
+}
 
 // Picking a third parent lets go of the second, so that one creature can be tried with each mate.
 pub fn toggle_parent(id: Int) {

@@ -21,6 +21,10 @@ figcaption small { font-weight: 400 }
 .label { display: grid; justify-items: center }
 .gap { white-space: nowrap }
 
+.row { justify-content: center; gap: 14px 24px }
+.hindsight { flex: 1 1 420px }
+.primary { min-height: 46px; padding-inline: 20px }
+
 @media (prefers-reduced-motion: no-preference) {
   .won svg { animation: pin-on 0.7s cubic-bezier(0.3, 1.8, 0.5, 1) }
 }

@@ -19,7 +19,7 @@ table headline(rosettes: Int) -> Str {
   else => "A magnificent stumble."
 }
 
-pub view Results(outcome: Outcome) {
+pub view Results(outcome: Outcome, on.again) {
   live verdict = mark(outcome.answer, outcome.truth)
   live truth = Species { ..outcome.truth, map: turned_like(outcome.truth.map, outcome.answer.map) }
 
@@ -35,7 +35,10 @@ pub view Results(outcome: Outcome) {
       />
       <SpeciesFigure class="truth" title="The truth" species={@truth}/>
     </div>
-    <Professor class="remark hindsight">{hindsight(outcome)}</Professor>
+    <div class="row">
+      <Professor class="remark hindsight">{hindsight(outcome)}</Professor>
+      <button class="primary" on.click={on.again()}>"Start another study"</button>
+    </div>
   </section>
 }
 
