@@ -2,7 +2,9 @@
 import icons { Icon }
 import widgets/dialog
 import widgets/toasts
+import widgets/tooltips
 import ./game
+import ./views/field_guide { FieldGuide }
 import ./views/new_study { NewStudy }
 import ./views/results { Results }
 import ./views/map_editor { MapEditor }
@@ -12,8 +14,10 @@ import ./views/stage { Stage }
 
 view Page() {
   var is_choosing = false
+  var is_reading_guide = false
+  var is_still = false
 
-  <main class="light" id="top">
+  <main class="light" id="top" class.still={@is_still}>
     <header>
       <hgroup>
         <h1>"Genes for a " <em>"Silly"</em> " Walk"</h1>
@@ -21,6 +25,18 @@ view Page() {
       </hgroup>
       <Eggs/>
       <div class="row">
+        <button
+          class="icon"
+          aria-label="Hold still"
+          data-tip="Hold still"
+          aria-pressed={@is_still}
+          on.click={@is_still = not @is_still}
+        >
+          <Icon name={if @is_still { icons.play } else { icons.pause }}/>
+        </button>
+        <button on.click={@is_reading_guide = true}>
+          <Icon name={icons.book_open}/>"How to play"
+        </button>
         <button on.click={@is_choosing = true}><Icon name={icons.dna}/>"New study"</button>
       </div>
     </header>
@@ -34,6 +50,8 @@ view Page() {
       if not game.is_over { <MapEditor/> }
     </div>
     if @is_choosing { <NewStudy on.close={@is_choosing = false}/> }
+    if @is_reading_guide { <FieldGuide on.close={@is_reading_guide = false}/> }
+    <tooltips.Tooltips/>
     <dialog.ConfirmDialog/>
     <toasts.ToastList/>
   </main>

@@ -15,3 +15,14 @@ test "two parents can be picked, and a third takes the second's place" {
   tab.click("Agatha")
   expect tab.texts(picked) == ["Enid"]
 }
+
+test "the field guide shows each move by itself, beside its name" {
+  tab = open_study()
+  tab.click("How to play")
+  for move in ["hops", "shuffles", "swivels", "bows"] {
+    expect tab.texts(css(".specimens figure:has(.{move})")) == [move]
+  }
+
+  tab.click("Back to the lawn")
+  expect tab.count(css(".specimens")) == 0
+}

@@ -55,6 +55,8 @@
   }
 }
 
+:global(main.still) .walker * { animation-name: none }
+
 @keyframes kick {
   0%, 100% { rotate: 26deg }
   28%, 34% { rotate: -98deg }

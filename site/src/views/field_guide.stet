@@ -1,0 +1,75 @@
+// How to tell the moves apart, and how to map a chromosome.
+import widgets/dialog
+import ../rules/genes { Gene, no_genes }
+import ../rules/verdict { tolerance }
+import ./chips { Chip }
+import ./walker { Portrait }
+
+pub view FieldGuide(on.close) {
+  <dialog.Dialog class="guide" aria-label="Field guide" on.close={on.close()}>
+    <h2 tabindex="-1" autofocus>"A field guide to silly walks"</h2>
+    <div class="specimens">
+      <figure><Portrait gait={no_genes}/><figcaption>"no silly moves"</figcaption></figure>
+      for gene in Gene.all {
+        <figure>
+          <Portrait gait={no_genes.toggled(gene)} look={Int(gene) + 1}/>
+          <figcaption><Chip gene={gene} is_silly={true}/></figcaption>
+        </figure>
+      }
+    </div>
+    <p>
+      "Each move has a gene, with a silly form and a plain one. Either may be the dominant one. All"
+      " four genes lie on one chromosome, and a creature gets one copy of that from each parent. Any"
+      " two creatures can breed, and the color of a coat means nothing."
+    </p>
+    <Method/>
+    <footer><button class="primary" on.click={on.close()}>"Back to the lawn"</button></footer>
+  </dialog.Dialog>
+}
+
+view Method() {
+  <ol>
+    <li>
+      <strong>"Breed a hybrid. "</strong>
+      "A founder's two copies match. Cross two that differ, and the young carry both forms, but show"
+      " only the dominant one. The hidden one is recessive."
+    </li>
+    <li>
+      <strong>"Make a test cross. "</strong>
+      "Cross the hybrid with a recessive mate, which hides nothing. Each offspring's walk then spells"
+      " out the chromosome that the hybrid gave it."
+    </li>
+    <li>
+      <strong>"Count the crossovers. "</strong>
+      "Now and then the hybrid's two copies swap ends, and the further apart two genes lie, the more"
+      " often that parts them. Of any three genes, the middle one is swapped alone least often."
+      <div class="crossovers">
+        <Crossover sides={[0, 0, 0]} caption="No crossover: common"/>
+        <Crossover sides={[0, 0, 1]} caption="One: uncommon"/>
+        <Crossover sides={[0, 1, 0]} caption="Two: rarest"/>
+      </div>
+    </li>
+    <li>
+      <strong>"Draw the map, "</strong>
+      "from either end. Neighbors that part 12% of the time are 12 units apart. There's a rosette"
+      " for dominance, one for order, and one for getting every gap within {tolerance} units."
+    </li>
+  </ol>
+}
+
+// Traces a gamete along two chromosomes. `sides` says which one each of three genes comes from.
+view Crossover(sides: [Int], caption: Str) {
+  live y = sides.map(side => 14 + side * 28)
+
+  <figure>
+    <svg viewBox="0 0 170 56" aria-hidden="true">
+      <path class="route" d="M 12 {@y[0]} H 45 L 70 {@y[1]} H 100 L 125 {@y[2]} H 158"/>
+      <path class="strands" d="M 12 14 H 158 M 12 42 H 158"/>
+      for x in [30, 85, 140] {
+        <circle class="filled" cx={x} cy="14" r="6"/>
+        <circle cx={x} cy="42" r="6"/>
+      }
+    </svg>
+    <figcaption>{caption}</figcaption>
+  </figure>
+}
