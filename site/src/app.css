@@ -12,7 +12,7 @@ hgroup { margin-right: auto }
 h1 { font-size: clamp(26px, 4vw, 36px); line-height: 1.15 }
 h1 em { display: inline-block; color: #c2344d; rotate: -7deg; translate: 0 -3px }
 
-.eggs { display: flex; align-items: center; gap: 3px }
+.eggs { display: flex; align-items: center; gap: 3px; margin: 0 }
 .caption { display: grid; margin-left: 8px; line-height: 1.25 }
 
 .egg {
@@ -28,6 +28,5 @@ h1 em { display: inline-block; color: #c2344d; rotate: -7deg; translate: 0 -3px 
 .desk {
   display: grid;
   grid-template-columns: repeat(auto-fit, minmax(min(100%, 520px), 1fr));
-  align-items: start;
   gap: 18px;
 }

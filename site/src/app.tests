@@ -1,5 +1,5 @@
 import test_tabs { css, open_tab }
-import ./player { open_study }
+import ./player { hand_in, name_dominant, open_study, run_test_crosses }
 
 with test_tabs
 
@@ -25,4 +25,15 @@ test "the field guide shows each move by itself, beside its name" {
 
   tab.click("Back to the lawn")
   expect tab.count(css(".specimens")) == 0
+}
+
+test "a study fits a phone, from its first broods to its results" {
+  set_time_limit(120s)
+  tab = run_test_crosses(4)
+  tab.resize(360, 740)
+  tab.click("Rate this order")
+  expect not tab.overflows_horizontally(css("html"))
+  name_dominant(tab, "hops, strides, faces front, bows")
+  hand_in(tab)
+  expect not tab.overflows_horizontally(css("html"))
 }

@@ -8,7 +8,7 @@ import ./rules/draft { Draft }
 import ./rules/gene_map { Gap, Order }
 import ./rules/genes { Gait, Gene }
 import ./rules/study { Study, StudyNumber, last_number }
-import ./rules/level
+import ./rules/level { Level }
 
 pub const step_time = 400ms
 
@@ -38,7 +38,7 @@ task save_first_visit {
   if @progress.found is none { @progress.set(@first_visit) }
 }
 
-pub fn begin(level: level.Level, number: StudyNumber) {
+pub fn begin(level: Level, number: StudyNumber) {
   @progress.set(Progress { study: Study(level, number) })
   @picked = []
 }

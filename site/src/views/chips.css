@@ -15,3 +15,7 @@
 }
 
 .form.silly { background: var(--gene); color: white; font-weight: 700 }
+
+@media (max-width: 560px) {
+  .forms { display: inline-grid; grid-template-columns: 1fr 1fr }
+}

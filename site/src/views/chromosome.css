@@ -6,3 +6,7 @@ svg { display: block; width: 100% }
 .arc path { fill: none; stroke: #b9ab8c; stroke-width: 1.2 }
 .arc rect { fill: var(--paper); stroke: #b9ab8c }
 .arc text { fill: var(--ink); font-size: 12.5px; font-weight: 700; text-anchor: middle }
+
+@media (max-width: 560px) {
+  .arc :is(rect, text) { scale: 1.35 }
+}

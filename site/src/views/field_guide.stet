@@ -27,7 +27,7 @@ pub view FieldGuide(on.close) {
   </dialog.Dialog>
 }
 
-view Method() {
+pub view Method() {
   <ol>
     <li>
       <strong>"Breed a hybrid. "</strong>

@@ -31,8 +31,10 @@ action hand_in() {
 }
 
 pub view HandIn() {
-  <button class="primary end" disabled={@obstacle is not none} on.click={hand_in()}>
-    <Icon name={icons.award}/>"Hand in"
-  </button>
-  if @obstacle is some(obstacle) { <small class="obstacle muted">{obstacle}</small> }
+  <footer>
+    <small class="obstacle muted">{@obstacle else "You get one try."}</small>
+    <button class="primary" disabled={@obstacle is not none} on.click={hand_in()}>
+      <Icon name={icons.award}/>"Hand in"
+    </button>
+  </footer>
 }

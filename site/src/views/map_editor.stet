@@ -6,7 +6,7 @@ import ../rules/genes { Gene }
 import ../rules/linkage { linkages }
 import ./chromosome { Chromosome }
 import ./hand_in { HandIn }
-import ./rivals { RateButton, Rivals }
+import ./rivals { Rivals }
 
 pub view MapEditor() {
   <section class="panel padded" aria-label="Your answer">
@@ -21,7 +21,7 @@ pub view MapEditor() {
       for index in 0..3 { <GapSlider index={index}/> }
     </div>
     <Rivals/>
-    <div class="row"><RateButton/><HandIn/></div>
+    <HandIn/>
   </section>
 }
 

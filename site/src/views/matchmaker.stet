@@ -5,6 +5,11 @@ import ../hints
 import ../words { name_of }
 import ./professor { Professor }
 
+fn start_parade() {
+  game.cross()
+  Window.scroll_into_view("stage")
+}
+
 pub view Matchmaker() {
   live has_broods = game.study.broods_left() > 0
   live next_step = hints.next_step(game.notebook)
@@ -21,7 +26,7 @@ pub view Matchmaker() {
   <button
     class="primary"
     disabled={game.parents.size < 2 or not @has_broods}
-    on.click={game.cross()}
+    on.click={start_parade()}
   >
     <Icon name={icons.heart}/>
     match game.parents {

@@ -16,6 +16,7 @@
   border-radius: 14px;
   background: none;
   cursor: pointer;
+  scroll-margin-bottom: 180px;
 }
 
 .candidate:disabled { color: inherit; opacity: 1; cursor: default }

@@ -17,3 +17,8 @@ svg {
 .beak { fill: var(--gold) }
 .lens { fill: white }
 .tassel { fill: none; stroke: #e0913a; stroke-width: 2 }
+
+@media (max-width: 560px) {
+  .professor { gap: 10px; font-size: 14px; line-height: 1.4 }
+  svg { width: 44px }
+}

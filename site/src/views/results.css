@@ -25,6 +25,10 @@ figcaption small { font-weight: 400 }
 .hindsight { flex: 1 1 420px }
 .primary { min-height: 46px; padding-inline: 20px }
 
+@media (max-width: 560px) {
+  .gap, .label small { margin-top: 20px }
+}
+
 @media (prefers-reduced-motion: no-preference) {
   .won svg { animation: pin-on 0.7s cubic-bezier(0.3, 1.8, 0.5, 1) }
 }

@@ -91,9 +91,7 @@ view SpeciesFigure(title: Str, species: Species, mistakes: GeneSet = no_genes, .
     <div class="labels">
       for place, gene in species.map.order key gene {
         if place > 0 {
-          <small class="gap">
-            "{species.map.gaps[place - 1]}" <span class="wide-only">" units"</span>
-          </small>
+          <small class="gap">"{species.map.gaps[place - 1]} units"</small>
         }
         <div class="label">
           <Chip gene={gene} is_silly={species.dominant.has(gene)}/>
@@ -128,6 +126,5 @@ fn hindsight(outcome: Outcome) -> Text {
 }
 
 fn chance_of(order: Order) -> F64 {
-  rating = rate(game.notebook).first_where(it => is_same_order(it.order, order))
-  rating?.chance else panic("every order is rated")
+  rate(game.notebook).filter(it => is_same_order(it.order, order))[0].chance
 }

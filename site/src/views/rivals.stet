@@ -8,18 +8,25 @@ import ../words { chance_text }
 import ./professor { Professor }
 
 pub view Rivals() {
+  live seen = game.notebook.seen_count()
+
   <Professor class="remark">
     <span class="offer">
       "Show me rival maps, and I'll say how likely each order is. I don't know the answer either."
-      " I go only by the {game.notebook.seen_count()} offspring that you've sorted."
+      if @seen == 0 {
+        " I go only by the offspring that you sort."
+      } else {
+        " I go only by the {@seen} offspring that you've sorted."
+      }
     </span>
   </Professor>
+  <RateButton/>
   <div class="ratings" aria-live="polite">
     if not game.draft.rivals.is_empty() { <Ratings/> }
   </div>
 }
 
-pub view RateButton() {
+view RateButton() {
   live is_rated = game.draft.has_rival(game.draft.map.order)
 
   <button aria-disabled={@is_rated} on.click={game.put_forward()}>

@@ -12,4 +12,10 @@
 
 @media (max-width: 700px) {
   .lawn { --horizon: 165px }
+  .controls { padding: 10px 12px }
+}
+
+/* The paddock can be taller than the window, and the next step should still be in sight. */
+@media (min-height: 560px) {
+  .controls.choosing { position: sticky; bottom: 0; background: var(--sheet) }
 }

@@ -13,7 +13,7 @@ pub view Stage() {
       <Scenery/>
       if game.is_parading { <Parade/> } else { <Paddock/> }
     </div>
-    <div class="controls">
+    <div class="controls" class.choosing={not game.is_parading and not game.is_over}>
       if game.is_parading {
         <Sorter/>
       } else if game.is_over {

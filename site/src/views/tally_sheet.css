@@ -25,3 +25,11 @@ dt, dd { margin: 0 }
 .bar { position: absolute; inset: 0 auto 0 0; z-index: -1; border-radius: 4px; background: var(--grass); transition: width 0.3s }
 .mixed .bar { background: var(--gold) }
 small { color: var(--muted-foreground); font-size: 12px }
+
+@media (max-width: 560px) {
+  .lens { gap: 0 10px; font-size: 13px }
+  .lens label { gap: 4px; font-size: inherit }
+  .counts :global(td:is(:first-child, :last-child)) { padding-inline: 0; --chip-size: 11px }
+  .share { padding-right: 0; font-size: 12px }
+  small { font-size: 11px }
+}

@@ -10,6 +10,7 @@ import ../rules/notebook { Cross }
 import ../rules/tally { tally_by }
 import ../words { name_of }
 import ./chips { Chips }
+import ./field_guide { Method }
 import ./professor { Professor }
 
 // It opens at the newest brood's cross.
@@ -31,9 +32,10 @@ pub view TallySheet() {
       </tabs.Tabs>
       <tabs.Panel id="crosses" class="stack"><CrossTally key={@shown} cross={cross}/></tabs.Panel>
     } else {
-      <p class="empty">
-        "Nothing to count yet. Cross two creatures, and their young will be tallied here."
+      <p class="muted">
+        "There are no offspring to count yet. This is how a geneticist would go about it."
       </p>
+      <Method/>
     }
   </section>
 }
