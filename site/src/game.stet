@@ -2,6 +2,7 @@
 import json { Json }
 import storage
 import widgets/toasts
+import ./rules/tally { tally }
 import ./words { name_of }
 import ./rules/deduction { deduce }
 import ./rules/draft { Draft }
@@ -9,8 +10,6 @@ import ./rules/gene_map { Gap, Order }
 import ./rules/genes { Gait, Gene }
 import ./rules/study { Study, StudyNumber, last_number }
 import ./rules/level { Level }
-
-pub const step_time = 400ms
 
 data Progress is Json { study: Study, draft: Draft = Draft {} }
 
@@ -26,6 +25,12 @@ pub live is_over = @outcome is not none
 pub live queue = @study.queue()
 pub live is_parading = not @queue.is_empty()
 pub live has_newcomer = @study.has_newcomer()
+
+// The newest brood's offspring that have passed the gate.
+pub live passed = @notebook.crosses.last()?.seen else []
+
+// A brood that's turning out all alike breaks into a run.
+pub live step_time = if @passed.size >= 5 and tally(@passed).size == 1 { 150ms } else { 400ms }
 
 // Another tab may have started a new study, which lacks a creature that was picked in this one.
 var picked: List<Int> = []
@@ -84,7 +89,7 @@ task march {
   run while @is_parading and not @has_newcomer
 
   loop {
-    await sleep(step_time)
+    await sleep(@step_time)
     _ = @progress.change(it => it.study.sort_lookalike())
   }
 }

@@ -10,9 +10,8 @@ const spacing = 165
 const reach = 5
 
 pub view Parade() {
-  live seen = game.notebook.crosses.last()?.seen else []
-  live line = @seen + game.queue
-  live at_gate = @seen.size
+  live line = game.passed + game.queue
+  live at_gate = game.passed.size
 
   next = game.queue.first() else return
 

@@ -21,8 +21,12 @@ test "a wrong name gets a hint, and the right one lets the lookalikes through" {
   tab.double_click("Open a pen")
   expect tab.is_visible("No. 2 of 50") and not tab.is_checked("hops")
   expect not tab.has_text(css(".stage form"), "Not quite.")
-  wait(4100ms)
-  expect tab.is_visible("No. 12 of 50")
+
+  // Four more walk through, and then the rest break into a run.
+  wait(1650ms)
+  expect tab.is_visible("No. 6 of 50")
+  wait(1500ms)
+  expect tab.is_visible("No. 16 of 50")
   tab.click("Hurry")
   expect tab.is_visible("Pick two parents")
 }

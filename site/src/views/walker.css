@@ -72,6 +72,13 @@
 }
 @keyframes shrink { 50% { scale: 0.6 } }
 @keyframes spring { 0%, 100% { opacity: 0 } 25%, 70% { opacity: 1 } }
-@keyframes twirl { 0%, 28%, 100% { scale: 1 1 } 50%, 78% { scale: -1 1 } }
 @keyframes dip { 0%, 100% { rotate: 0deg } 35%, 65% { rotate: 66deg } }
 @keyframes doff { 0%, 20%, 80%, 100% { translate: 0 0 } 45%, 60% { translate: 4px -13px } }
+
+/* The turn skips its thinnest part, where the body would vanish. */
+@keyframes twirl {
+  0%, 30%, 100% { scale: 1 1; animation-timing-function: ease-in }
+  40%, 90.01% { scale: 0.45 1; animation-timing-function: ease-out }
+  40.01%, 90% { scale: -0.45 1; animation-timing-function: ease-out }
+  50%, 80% { scale: -1 1; animation-timing-function: ease-in }
+}
