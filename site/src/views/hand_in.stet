@@ -25,6 +25,9 @@ action hand_in() {
     decline: "Not yet",
   ) {
     game.hand_in()
+
+    // Another tab may have started a new study while the question was open.
+    if not game.is_over { return }
     Window.focus("results")
     Window.scroll_to("top")
   }

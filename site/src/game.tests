@@ -1,0 +1,63 @@
+import test_tabs { css, open_tab, wait }
+import ./player { breed_hybrid, open_study, run_test_crosses }
+
+with test_tabs
+
+test "a reload before the first cross keeps the same study" {
+  tab = open_tab("/")
+  caption = tab.texts(css(".eggs"))
+  tab.reload()
+  expect tab.texts(css(".eggs")) == caption
+}
+
+test "two tabs that run one parade sort each offspring once" {
+  first = open_study()
+  second = open_tab("/")
+  player.cross(first, "Dotty", "Enid")
+  for target in ["hops", "shuffles", "Open a pen"] { second.click(target) }
+  wait(10s)
+  for tab in [first, second] {
+    expect tab.texts(css(".pen .count")) == ["50"] and tab.is_visible("4 broods left")
+  }
+}
+
+test "a parent is let go when another tab starts a study that doesn't have it" {
+  first = breed_hybrid()
+  first.click("Agatha")
+  second = open_tab("/")
+  second.click("New study")
+  second.click("Begin")
+  expect first.is_visible("5 broods left") and first.is_disabled("Pick a mate for Agatha")
+}
+
+test "a hand-in that was begun before another tab started over doesn't end the new study" {
+  first = open_study()
+  player.name_dominant(first, "hops, strides, faces front, bows")
+  first.click("Hand in")
+  second = open_tab("/")
+  second.click("New study")
+  second.click("Begin")
+  first.click("Hand it in")
+  expect second.is_disabled("Hand in") and second.count(css("#results")) == 0
+}
+
+test "a save that's damaged, or that breaks the rules, gives way to a fresh study" {
+  tab = breed_hybrid()
+  saved = tab.stored(:local, "progress") else panic("nothing was saved")
+  tab.store(:local, "progress", each("nonsense", saved.replace(`"sorted":50`, `"sorted":51`)))
+  tab.reload()
+  expect tab.is_visible("5 broods left") and tab.count(css(".candidate")) == 6
+}
+
+test "the study goes on when the browser can't save it" {
+  tab = open_study()
+  tab.set_storage_full(true)
+  player.cross(tab, "Dotty", "Enid")
+  tab.click("Sort the rest for me")
+  expect tab.texts(css(".pen .count")) == ["50"]
+}
+
+test "clicking at random never breaks the page" {
+  set_time_limit(120s)
+  run_test_crosses(each(0, 1)).run_random_steps(60)
+}
