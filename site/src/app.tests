@@ -37,3 +37,14 @@ test "a study fits a phone, from its first broods to its results" {
   hand_in(tab)
   expect not tab.overflows_horizontally(css("html"))
 }
+
+test "each creature in the paddock and the pens makes the moves that its label says" {
+  tab = run_test_crosses(1)
+  for card in [".candidate", ".pen"] {
+    labels = tab.texts(css("{card} .forms"))
+    for move in ["hops", "shuffles", "strides", "swivels", "bows"] {
+      expect tab.texts(css("{card}:has(.walker.{move}) .forms"))
+        == labels.filter(label => label.replace("never hops", "").contains(move))
+    }
+  }
+}

@@ -1,6 +1,7 @@
 import ./deduction { deduce }
 import ./genes { all_genes }
 import ./helpers { notebook_with, set, textbook_brood }
+import ./heredity { Genome }
 
 fn counts(notebook: Notebook, pair: Str) -> (Int, Int)? {
   linkage = try linkages(notebook, deduce(notebook)).first_where(it => it.pair == set(pair))
@@ -37,4 +38,10 @@ test "the rarest combinations betray the middle gene, unless they tie" {
   expect cross.middle_gene(seen, set("hop swivel shuffle")) == Gene.swivel
   expect cross.middle_gene(seen[..60], set("bow hop swivel")) is none
   expect cross.middle_gene(seen, all_genes) is none
+}
+
+test "a hybrid makes no test cross if it isn't known which forms it was given together" {
+  var known = deduce(notebook_with([]))
+  known.genomes[4].push(Genome { maternal: all_genes, paternal: no_genes })
+  expect known.hybrid_genes(4) == all_genes and test_cross(known, 4, 2) is none
 }

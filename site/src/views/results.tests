@@ -1,5 +1,7 @@
 import test_tabs { css }
-import ../player { hand_in, move_gene, name_dominant, run_test_crosses, start_first_parade }
+import ../player {
+  hand_in, move_gene, name_dominant, open_study, run_test_crosses, start_first_parade,
+}
 
 with test_tabs
 
@@ -60,4 +62,21 @@ test "a finished study shows each creature's chromosomes, and stays finished" {
   // Gladys has all of Dotty's silly forms on one chromosome, and Enid's plain ones on the other.
   expect tab.count(css("[aria-label=Gladys] .genome .silly")) == 4
   expect tab.count(css("[aria-label=Gladys] .genome .silly[cy='11']")) == 4
+
+  // The beads are in the true order, where bow is second, and not in the one that was drawn.
+  expect tab.count(css("[aria-label=Agatha] .genome .silly.gene-bow[cx='52']")) == 2
+}
+
+test "the right order with a gap that's too far out wins two rosettes" {
+  set_time_limit(120s)
+  tab = open_study()
+  name_dominant(tab, "hops, shuffles, faces front, stands tall")
+  move_gene(tab, "Bow", "left left")
+  hand_in(tab)
+  expect tab.texts(css(".rosette.won strong")) == ["Dominance", "Order"]
+  expect tab.is_visible("A gap is out by more than 7 units.")
+  expect tab.has_text(css(".hindsight"), "your order at 8%. Luck was on your side!")
+  tab.click("Start another study")
+  tab.click("Begin")
+  expect tab.count(css("#results")) == 0 and tab.is_disabled("Hand in")
 }

@@ -10,6 +10,7 @@ test "the adviser learns nothing from a brood that has hatched but hasn't been s
   for target in ["Rate this order", "Agatha", "Cross Gladys × Agatha"] { tab.click(target) }
   expect rows(tab) == ["hop shuffle swivel bow 8%", "11 other orders 92%"]
   expect tab.has_text(css(".offer"), "the 50 offspring")
+  expect tab.attribute(css(".drawn .gauge span"), "style")?.contains("8.33") == true
   tab.click("Sort the rest for me")
   expect rows(tab) == ["hop shuffle swivel bow <1%", "11 other orders >99%"]
   expect tab.has_text(css(".offer"), "the 100 offspring")
