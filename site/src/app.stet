@@ -1,16 +1,16 @@
 // A genetics puzzle: cross creatures with silly walks, count their offspring, and map their genes.
-import icons { Icon }
 import widgets/dialog
 import widgets/toasts
 import widgets/tooltips
 import ./game
 import ./views/field_guide { FieldGuide }
-import ./views/new_study { NewStudy }
-import ./views/results { Results }
 import ./views/map_editor { MapEditor }
-import ./views/tally_sheet { TallySheet }
+import ./views/masthead { Masthead }
+import ./views/new_study { NewStudy }
 import ./views/pens { Pens }
+import ./views/results { Results }
 import ./views/stage { Stage }
+import ./views/tally_sheet { TallySheet }
 
 view Page() {
   var is_choosing = false
@@ -18,28 +18,11 @@ view Page() {
   var is_still = false
 
   <main class="light" id="top" class.still={@is_still}>
-    <header>
-      <hgroup>
-        <h1>"Genes for a " <em>"Silly"</em> " Walk"</h1>
-        <p>"Four hidden genes. Which forms dominate, and in what order do they lie?"</p>
-      </hgroup>
-      <Eggs/>
-      <div class="row">
-        <button
-          class="icon"
-          aria-label="Hold still"
-          data-tip="Hold still"
-          aria-pressed={@is_still}
-          on.click={@is_still = not @is_still}
-        >
-          <Icon name={if @is_still { icons.play } else { icons.pause }}/>
-        </button>
-        <button on.click={@is_reading_guide = true}>
-          <Icon name={icons.book_open}/>"How to play"
-        </button>
-        <button on.click={@is_choosing = true}><Icon name={icons.dna}/>"New study"</button>
-      </div>
-    </header>
+    <Masthead
+      is_still={edit @is_still}
+      on.help={@is_reading_guide = true}
+      on.new_study={@is_choosing = true}
+    />
     if game.outcome is some(outcome) {
       <Results outcome={outcome} on.again={@is_choosing = true}/>
     }
@@ -55,16 +38,4 @@ view Page() {
     <dialog.ConfirmDialog/>
     <toasts.ToastList/>
   </main>
-}
-
-view Eggs() {
-  live left = game.study.broods_left()
-
-  <p class="eggs">
-    for i in 0..game.study.level.broods { <span class="egg" class.spent={i >= @left}></span> }
-    <span class="caption">
-      <strong>"{@left.with_noun("brood", "broods")} left"</strong>
-      <small class="muted">"{game.study.level.title}, no. {game.study.number}"</small>
-    </span>
-  </p>
 }

@@ -2,14 +2,14 @@
 import json { Json }
 import storage
 import widgets/toasts
-import ./rules/tally { tally }
-import ./words { name_of }
 import ./rules/deduction { deduce }
 import ./rules/draft { Draft }
 import ./rules/gene_map { Gap, Order }
 import ./rules/genes { Gait, Gene }
-import ./rules/study { Study, StudyNumber, last_number }
 import ./rules/level { Level }
+import ./rules/study { Study, StudyNumber, last_number }
+import ./rules/tally { tally }
+import ./words { name_of }
 
 data Progress is Json { study: Study, draft: Draft = Draft {} }
 

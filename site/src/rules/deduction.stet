@@ -1,5 +1,5 @@
 // What follows for certain from the notebook, given that the founders breed true.
-import ./genes { Gait, GeneSet, all_genes, all_sets, genes_where, no_genes }
+import ./genes { Gait, GeneSet, all_sets, genes_where, no_genes }
 import ./heredity { Chromosome, Genome, true_breeding }
 import ./notebook { Cross, Notebook }
 

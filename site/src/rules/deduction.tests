@@ -1,3 +1,4 @@
+import ./genes { all_genes }
 import ./helpers { notebook_with, set }
 import ./notebook { Breeder }
 

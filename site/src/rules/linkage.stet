@@ -34,17 +34,14 @@ pub fn TestCross.is_parental(self, gait: Gait, genes: GeneSet) -> Bool {
 // Of three genes, the middle one takes two crossovers to swap by itself, so it does that least
 // often. Gives none for a tie.
 pub fn TestCross.middle_gene(self, gaits: [Gait], trio: GeneSet) -> Gene? {
-  lone_swaps = trio.list().map(
-    gene => (
-      gene,
-      gaits.count(gait => {
-        @is_parental(gait, trio.toggled(gene)) and not @is_parental(gait, trio)
-      }),
-    )
-  )
-
-  [(rarest, fewest), (_, next_fewest), _] = lone_swaps.sorted_by(it => it.1) else return none
+  counts = trio.list().map(gene => (gene, @lone_swaps(gaits, trio, gene)))
+  [(rarest, fewest), (_, next_fewest), _] = counts.sorted_by(it => it.1) else return none
   if fewest < next_fewest { rarest } else { none }
+}
+
+// How many offspring got this gene from one chromosome, and the rest of the trio from the other.
+fn TestCross.lone_swaps(self, gaits: [Gait], trio: GeneSet, gene: Gene) -> Int {
+  gaits.count(gait => @is_parental(gait, trio.toggled(gene)) and not @is_parental(gait, trio))
 }
 
 // How often two genes have been parted, among the offspring that could have shown it.

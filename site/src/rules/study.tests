@@ -1,6 +1,6 @@
 import ./adviser { rate }
-import ./gene_map { is_same_order }
 import ./deduction { deduce }
+import ./gene_map { is_same_order }
 import ./tally { tally }
 
 test "a level and a number always give the same study" {

@@ -2,9 +2,9 @@
 import icons { Icon }
 import ../game
 import ../rules/notebook { Breeder }
+import ../rules/verdict { turned_like }
 import ../words { describe, name_of }
 import ./chips { Chips }
-import ../rules/verdict { turned_like }
 import ./genome_figure { GenomeFigure }
 import ./walker { Portrait }
 

@@ -28,12 +28,11 @@ pub view Results(outcome: Outcome, on.again) {
     <Rosettes verdict={@verdict}/>
     <div class="comparison">
       <SpeciesFigure
-        class="yours"
         title="Your answer"
         species={outcome.answer}
         mistakes={@verdict.mistaken_genes}
       />
-      <SpeciesFigure class="truth" title="The truth" species={@truth}/>
+      <SpeciesFigure title="The truth" species={@truth}/>
     </div>
     <div class="row">
       <Professor class="remark hindsight">{hindsight(outcome)}</Professor>
@@ -84,8 +83,8 @@ view Rosette(title: Str, is_won: Bool, children: view()) {
   </li>
 }
 
-view SpeciesFigure(title: Str, species: Species, mistakes: GeneSet = no_genes, ...figure) {
-  <figure ...>
+view SpeciesFigure(title: Str, species: Species, mistakes: GeneSet = no_genes) {
+  <figure>
     <figcaption>{title} <small>", with each gene's dominant form"</small></figcaption>
     <Chromosome map={species.map}/>
     <div class="labels">
