@@ -12,7 +12,7 @@ ul { display: flex; flex-wrap: wrap; justify-content: center; gap: 10px 24px; ma
 .sign { fill: none; stroke: var(--ink); stroke-width: 4; stroke-linecap: round; stroke-linejoin: round }
 
 .comparison { display: grid; grid-template-columns: repeat(auto-fit, minmax(min(100%, 440px), 1fr)); gap: 18px 40px }
-figure { margin: 0 }
+figure { margin: 0; container-type: inline-size }
 figcaption { margin-bottom: 4px; color: inherit; font-size: 16px; font-weight: 700; text-align: center }
 figcaption small { font-weight: 400 }
 
@@ -25,7 +25,7 @@ figcaption small { font-weight: 400 }
 .hindsight { flex: 1 1 420px }
 .primary { min-height: 46px; padding-inline: 20px }
 
-@media (max-width: 560px) {
+@container (max-width: 540px) {
   .gap, .label small { margin-top: 20px }
 }
 
