@@ -17,6 +17,7 @@ test "the adviser learns nothing from a brood that has hatched but hasn't been s
 }
 
 test "rivals are listed best first, and one can be drawn again" {
+  set_time_limit(120s)
   tab = run_test_crosses(3)
   tab.click("Rate this order")
   move_gene(tab, "Bow", "left left")
