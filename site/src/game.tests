@@ -49,6 +49,14 @@ test "a save that's damaged, or that breaks the rules, gives way to a fresh stud
   expect tab.is_visible("5 broods left") and tab.count(css(".candidate")) == 6
 }
 
+test "a save in which a creature came from a brood that never hatched gives way to a fresh study" {
+  tab = breed_hybrid()
+  saved = tab.stored(:local, "progress") else panic("nothing was saved")
+  tab.store(:local, "progress", saved.replace(`"birth":{"brood":0`, `"birth":{"brood":3`))
+  tab.reload()
+  expect tab.is_visible("5 broods left") and tab.count(css(".candidate")) == 6
+}
+
 test "the study goes on when the browser can't save it" {
   tab = open_study()
   tab.set_storage_full(true)

@@ -1,7 +1,7 @@
 // A study in progress: the hidden species, the breeding stock, and the broods so far.
 import json { Json }
 import random { Rng }
-import ./brood { Brood }
+import ./brood { Brood, brood_size }
 import ./genes { Gait }
 import ./heredity { Genome, true_breeding }
 import ./level { Level }
@@ -30,8 +30,40 @@ pub type Study {
     @stock.get(mating.mother)?.genome == mating.brood.mother
       and @stock.get(mating.father)?.genome == mating.brood.father
   }
+  claim every mating in @matings { mating.mother != mating.father }
+  // Only the newest brood is in line at the gate, so the others must have passed it.
+  claim every i, mating in @matings { i == @matings.size - 1 or mating.brood.sorted == brood_size }
+  // A creature that was kept is the very offspring that its birth names, and has been sorted. Any
+  // other is a founder, and breeds true.
+  claim every resident in @stock {
+    if resident.birth is some(birth) {
+      sorted_offspring(@matings, birth) == resident.genome
+    } else {
+      resident.genome.maternal == resident.genome.paternal
+    }
+  }
+  // No offspring is kept twice.
+  // allow(slow-guard): the stock has at most 356 creatures, if every offspring is kept.
+  claim every id, resident in @stock {
+    resident.birth is none or every earlier in 0..id { @stock[earlier].birth != resident.birth }
+  }
+  // Nobody is their own ancestor. A creature comes after its parents in the stock, and is only a
+  // parent of broods that came after its own.
+  // allow(slow-guard): there are at most seven broods.
+  claim every id, resident in @stock {
+    every i, mating in @matings {
+      if resident.birth is some(birth) and i <= birth.brood {
+        mating.mother < id and mating.father < id
+      }
+    }
+  }
 
 pub Study is Json
+
+spec fn sorted_offspring(matings: [Mating], birth: Birth) -> Genome? {
+  mating = try matings.get(birth.brood)
+  if birth.place < mating.brood.sorted { mating.brood.young.get(birth.place) } else { none }
+}
 
 // A level and a number always give the same study, so that a class can share one.
 pub fn Study.new(level: Level, number: StudyNumber) -> Study {
@@ -105,6 +137,7 @@ pub fn Study.keep(edit self, brood: Int, gait: Gait) -> Bool {
   claim if result {
     @matings[brood].brood.seen(@species.dominant).has(gait)
       and @stock.last()?.genome.gait(@species.dominant) == gait
+      and @stock.last()?.birth?.brood == brood
   } else {
     identical(self, old self)
   }

@@ -126,3 +126,77 @@ test "even after aimless crosses, the adviser's favorite is right as often as th
 
   expect surplus.abs() < 2.5 * variance.sqrt()
 }
+
+// A study as it's saved, with none of its claims, so that a test can forge one.
+data Save is Json {
+  number: Int,
+  level: Level,
+  species: Species,
+  stock: List<Resident>,
+  matings: List<Mating>,
+}
+
+type Forgery =
+  | unhatched_brood
+  | no_such_place
+  | unsorted_place
+  | genome_of_a_lookalike
+  | hybrid_founder
+  | kept_twice
+  | kept_before_its_parent
+  | bred_before_its_birth
+  | bred_with_itself
+  | two_parades
+
+// Creatures 6 and 7 are a hybrid and its child, and the hybrid's second brood hasn't been sorted.
+fn three_broods() -> Study {
+  var study = Study(:practical, 1)
+  for brood, (mother, father) in [(3, 4), (6, 0)] {
+    study.cross(mother, father)
+    firstborn = study.queue()[0]
+    study.sort_rest()
+    _ = study.keep(brood, firstborn)
+  }
+
+  study.cross(6, 0)
+  study
+}
+
+test "a save whose family history couldn't have happened is refused" {
+  study = three_broods()
+  var save = json.decode<Save>(json.encode(study))
+  expect json.try_decode<Study>(json.encode(save)) == study
+
+  // A sister of the hybrid, who could have been kept.
+  hybrid = study.stock[6].genome
+  save.stock.push(Resident { genome: hybrid, birth: Birth { brood: 0, place: 1 } })
+  expect json.try_decode<Study>(json.encode(save)) is not none
+
+  match each(Forgery.all) {
+    :unhatched_brood => save.stock[8].birth = Birth { brood: each(-1, 3), place: 1 }
+    :no_such_place => save.stock[8].birth = Birth { brood: 0, place: each(-1, 50) }
+    :unsorted_place => save.stock[8] = Resident {
+      genome: study.matings[2].brood.young[0],
+      birth: Birth { brood: 2, place: 0 },
+    }
+    :genome_of_a_lookalike => {
+      save.stock[8].genome = true_breeding(hybrid.gait(study.species.dominant))
+    }
+    :hybrid_founder => save.stock[8].birth = none
+    :kept_twice => save.stock[8] = study.stock[6]
+    :kept_before_its_parent => save.matings[1].mother = 8
+    :bred_before_its_birth => {
+      save.stock.truncate(7)
+      save.stock[6].birth = Birth { brood: 1, place: 0 }
+      save.matings.swap(0, 1)
+    }
+    :bred_with_itself => {
+      var rng = random.new(1)
+      brood = Brood(hybrid, hybrid, study.species.map, edit rng)
+      save.matings[2] = Mating { mother: 6, father: 6, brood }
+    }
+    :two_parades => save.matings.push(study.matings[2])
+  }
+
+  expect json.try_decode<Study>(json.encode(save)) is none
+}
