@@ -57,6 +57,23 @@ pub type Study {
       }
     }
   }
+  // The puzzle never changes under the student.
+  claim every method {
+    @number == old @number and @level == old @level and @species == old @species
+  }
+  // What has happened stays so. No creature or brood is changed or lost, and nothing is unsorted.
+  claim every method {
+    (old @stock).is_prefix_of(@stock) and every i, mating in old @matings {
+      @matings.get(i) is some(now) and is_further_sorted(mating, now)
+    }
+  }
+  claim every method except [hand_in] { @answer == old @answer }
+  // Once the truth is out, the answer stands and nothing more is bred.
+  claim every method {
+    if old @answer is not none {
+      @answer == old @answer and @matings.size == old @matings.size
+    }
+  }
 
 pub Study is Json
 
@@ -65,8 +82,31 @@ spec fn sorted_offspring(matings: [Mating], birth: Birth) -> Genome? {
   if birth.place < mating.brood.sorted { mating.brood.young.get(birth.place) } else { none }
 }
 
+// The parents and the offspring are the same, and at least as many of them have been sorted.
+spec fn is_further_sorted(was: Mating, now: Mating) -> Bool {
+  (now.mother, now.father) == (was.mother, was.father)
+    and (now.brood.mother, now.brood.father) == (was.brood.mother, was.brood.father)
+    and now.brood.young == was.brood.young
+    and now.brood.sorted >= was.brood.sorted
+}
+
+// This many more of the newest brood have passed the gate, and nothing else has changed.
+spec fn has_only_sorted(was: Study, now: Study, count: Int) -> Bool {
+  if count == 0 { return identical(now, was) }
+  newest = was.matings.size - 1
+  newest >= 0
+    and now.matings.size == was.matings.size
+    and now.matings[..newest] == was.matings[..newest]
+    and is_further_sorted(was.matings[newest], now.matings[newest])
+    and now.matings[newest].brood.sorted == was.matings[newest].brood.sorted + count
+    and identical(now, Study { ..was, matings: now.matings })
+}
+
 // A level and a number always give the same study, so that a class can share one.
 pub fn Study.new(level: Level, number: StudyNumber) -> Study {
+  claim result.level == level and result.number == number
+  claim result.matings.is_empty() and result.answer is none
+
   var rng = dice(level, number, 0)
   species = random_species(edit rng)
   founders = species.random_founders(level, edit rng)
@@ -82,11 +122,25 @@ pub fn Study.broods_left(self) -> Int { @level.broods - @matings.size }
 
 // The walks of the offspring that have yet to be sorted, from the front of the line.
 pub fn Study.queue(self) -> List<Gait> {
+  // Nobody in any brood is left out of the line.
+  claim result.size == @matings.sum(mating => brood_size - mating.brood.sorted)
+  claim if @matings.last() is some(Mating { brood, .. }) {
+    brood.seen(@species.dominant) + result == brood.young.map(it => it.gait(@species.dominant))
+  }
+
   Mating { brood, .. } = @matings.last() else return []
   brood.young[brood.sorted..].map(child => child.gait(@species.dominant))
 }
 
 pub fn Study.can_cross(self, mother: Int, father: Int) -> Bool {
+  claim result
+    == (mother != father
+      and @stock.get(mother) is not none
+      and @stock.get(father) is not none
+      and @matings.size < @level.broods
+      and (every mating in @matings { mating.brood.sorted == brood_size })
+      and @answer is none)
+
   is_pair = mother != father and 0 <= mother < @stock.size and 0 <= father < @stock.size
   is_pair and @broods_left() > 0 and @queue().is_empty() and @answer is none
 }
@@ -96,6 +150,9 @@ pub fn Study.cross(edit self, mother: Int, father: Int) {
     @broods_left() == old @broods_left() - 1
       and @matings.last()?.mother == mother
       and @matings.last()?.father == father
+      and @matings.last()?.brood.sorted == 0
+      and (old @matings).is_prefix_of(@matings)
+      and identical(self, Study { ..old self, matings: @matings })
   } else {
     identical(self, old self)
   }
@@ -110,6 +167,9 @@ pub fn Study.cross(edit self, mother: Int, father: Int) {
 pub fn Study.sort_as(edit self, gait: Gait) -> Bool {
   claim result == (old @queue().first() == gait)
   claim if result { @queue().size == old @queue().size - 1 } else { identical(self, old self) }
+  claim if result {
+    has_only_sorted(old self, self, 1) and @queue() == (old @queue())[1..]
+  }
 
   if @queue().first() != gait { return false }
   @matings[@matings.size - 1].brood.sort_next()
@@ -118,26 +178,45 @@ pub fn Study.sort_as(edit self, gait: Gait) -> Bool {
 
 // Whether the next offspring is the first in its brood to walk as it does.
 pub fn Study.has_newcomer(self) -> Bool {
+  claim result
+    == (@queue().first() is some(next)
+      and @matings.last() is some(newest)
+      and every gait in newest.brood.seen(@species.dominant) { gait != next })
+
   next = @queue().first() else return false
   not @matings[@matings.size - 1].brood.seen(@species.dominant).has(next)
 }
 
 // An offspring finds its own way to a pen that's already open. Returns whether one did.
 pub fn Study.sort_lookalike(edit self) -> Bool {
+  claim result == (not old @queue().is_empty() and not old @has_newcomer())
+  claim has_only_sorted(old self, self, if result { 1 } else { 0 })
+
   next = @queue().first() else return false
   not @has_newcomer() and @sort_as(next)
 }
 
 pub fn Study.sort_rest(edit self) {
+  claim @queue().is_empty()
+  claim has_only_sorted(old self, self, old @queue().size)
+
   for gait in @queue() { _ = @sort_as(gait) }
 }
 
 // Moves a creature from one of a brood's pens to the paddock, if any is left there.
 pub fn Study.keep(edit self, brood: Int, gait: Gait) -> Bool {
+  claim result == any place in 0..brood_size {
+    birth = Birth { brood, place }
+    sorted_offspring(old @matings, birth)?.gait(@species.dominant) == gait
+      and every resident in old @stock { resident.birth != birth }
+  }
+
   claim if result {
     @matings[brood].brood.seen(@species.dominant).has(gait)
       and @stock.last()?.genome.gait(@species.dominant) == gait
       and @stock.last()?.birth?.brood == brood
+      and @stock[..@stock.size - 1] == old @stock
+      and identical(self, Study { ..old self, stock: @stock })
   } else {
     identical(self, old self)
   }
