@@ -11,12 +11,32 @@ pub data Notebook { stock: List<Breeder>, crosses: List<Cross> }
 
 // The creatures are hermaphrodites, so it makes no difference which parent is which.
 pub fn Cross.is_between(self, a: Int, b: Int) -> Bool {
+  claim result == (min(@mother, @father) == min(a, b) and max(@mother, @father) == max(a, b))
+
   (@mother, @father) == (a, b) or (@mother, @father) == (b, a)
 }
 
 // Gives one cross for each pair of parents, with the offspring of all their broods.
 pub fn Notebook.pooled(self) -> List<Cross> {
   claim result.sum(cross => cross.seen.size) == @seen_count()
+
+  // Each pool has all of its own parents' offspring, in order, and nobody else's.
+  claim every pool in result {
+    pool.seen == offspring_of(@crosses, pool.mother, pool.father)
+  }
+
+  // Each pair that was crossed has just one pool, and no other pair has any.
+  claim every cross in @crosses {
+    any pool in result { pool.is_between(cross.mother, cross.father) }
+  }
+
+  claim every later, pool in result {
+    every earlier in 0..later { not result[earlier].is_between(pool.mother, pool.father) }
+  }
+
+  claim every pool in result {
+    any cross in @crosses { (cross.mother, cross.father) == (pool.mother, pool.father) }
+  }
 
   var pools = List<Cross>()
   for cross in @crosses {
@@ -28,6 +48,10 @@ pub fn Notebook.pooled(self) -> List<Cross> {
   }
 
   pools
+}
+
+spec fn offspring_of(crosses: [Cross], a: Int, b: Int) -> [Gait] {
+  crosses.flat_map(cross => if cross.is_between(a, b) { cross.seen } else { [] })
 }
 
 pub fn Notebook.seen_count(self) -> Int { @crosses.sum(cross => cross.seen.size) }

@@ -4,10 +4,10 @@ import extra/data_table
 import widgets/tabs
 import ../game
 import ../readings { reading_of }
-import ../rules/genes { Gait, Gene, GeneSet, all_genes, all_sets }
+import ../rules/genes { Gait, Gene, GeneSet, all_genes }
 import ../rules/linkage { test_cross }
 import ../rules/notebook { Cross }
-import ../rules/tally { tally_by }
+import ../rules/tally { sheet_rows }
 import ../words { name_of }
 import ./chips { Chips }
 import ./field_guide { Method }
@@ -76,17 +76,8 @@ view CrossTally(cross: Cross) {
 pub data Row { gait: Gait, count: Int }
 pub Row is fields.Fields
 
-// A walk that never turned up is the rarest of all, so it's listed too unless that makes sixteen.
-fn rows_for(seen: [Gait], genes: GeneSet) -> List<Row> {
-  rows = tally_by(seen, genes).map(pen => Row { gait: pen.gait, count: pen.count })
-  if genes == all_genes { return rows }
-  missing =
-    all_sets.filter(gait => gait.within(genes) == gait and rows.all(row => row.gait != gait))
-  rows + missing.map(gait => Row { gait, count: 0 })
-}
-
 view Counts(cross: Cross, genes: GeneSet) {
-  live rows = rows_for(cross.seen, genes)
+  live rows = sheet_rows(cross.seen, genes).map(pen => Row { gait: pen.gait, count: pen.count })
   live largest = max(1, @rows.map(row => row.count).max() else 0)
   live trial = test_cross(game.known, cross.mother, cross.father)
   live columns = [

@@ -52,3 +52,17 @@ test "nothing is tallied until it has been sorted" {
   expect tab.texts(css(".counts td strong")) == List.filled(8, "0")
   expect reading(tab) == "Nobody from this cross has been sorted yet."
 }
+
+test "a pair's broods are pooled whichever was picked first, and another mate's are kept apart" {
+  tab = run_test_crosses(1)
+  for (mother, father) in [("Gladys", "Clement"), ("Agatha", "Gladys")] {
+    player.cross(tab, mother, father)
+    tab.click("Sort the rest for me")
+  }
+
+  expect tab.texts(css(".tally [role=tab]"))
+    == ["Dotty × Enid", "Gladys × Agatha", "Gladys × Clement"]
+  expect tab.texts(css(".counts td strong")).join(" ") == "33 29 8 7 7 4 4 3 1 1 1 1 1"
+  tab.click("Gladys × Clement")
+  expect tab.texts(css(".counts td strong")).join(" ") == "13 8 8 8 5 4 3 1"
+}
