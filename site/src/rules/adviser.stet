@@ -1,6 +1,6 @@
 // The adviser rates each gene order by how well it explains the offspring in the notebook.
 import ./deduction { Deductions, deduce }
-import ./gene_map { Order, distinct_orders }
+import ./gene_map { Order, distinct_orders, each_order_is_listed_once, is_same_order }
 import ./genes { GeneSet }
 import ./likelihood { Couple, Odds, meiosis_odds }
 import ./notebook { Cross, Notebook }
@@ -16,15 +16,37 @@ const shortlist_size = 6
 
 // Rates all twelve orders, with the likeliest first. Their chances add up to 1.
 pub fn rate(notebook: Notebook) -> List<Rating> {
+  claim every order: Order { result.count(it => is_same_order(it.order, order)) == 1 } by {
+    each_order_is_listed_once(order)
+  }
+
   known = deduce(notebook)
   evidence = notebook.pooled().map(cross => read_cross(cross, known))
-  scores = distinct_orders.map(order => log_score(order, evidence))
+  rank(distinct_orders, distinct_orders.map(order => log_score(order, evidence)))
+}
+
+fn rank(orders: [Order], scores: [F64]) -> List<Rating> {
+  claim every order: Order {
+    result.count(it => is_same_order(it.order, order))
+      == orders.count(it => is_same_order(it, order))
+  }
+
   total = log_sum(scores)
-  ratings = List.filled_by(scores.size, i => {
-    Rating { order: distinct_orders[i], chance: (scores[i] - total).exp() }
-  })
+  var ratings = List<Rating>()
+  for i, order in orders {
+    ratings.push(Rating { order, chance: (scores[i] - total).exp() })
+  }
 
   ratings.sorted_by(rating => -rating.chance)
+}
+
+// Finds an order's rating, from whichever end it's read.
+pub fn rating_of(order: Order, ratings: [Rating]) -> Rating {
+  proved require ratings.count(rating => is_same_order(rating.order, order)) == 1
+  claim never panics
+  claim is_same_order(result.order, order) and any rating in ratings { identical(rating, result) }
+
+  ratings.first_where(it => is_same_order(it.order, order)) else panic("every order is rated")
 }
 
 type Evidence { pens: List<Pen>, dominant: GeneSet, couples: List<Couple> }

@@ -27,6 +27,11 @@ pub fn Draft.name_dominant(edit self, gene: Gene, is_silly: Bool) {
 pub fn Draft.has_rival(self, order: Order) -> Bool { @rivals.any(it => is_same_order(it, order)) }
 
 pub fn Draft.put_forward(edit self) {
+  // The drawn order is added unless it's there already, from either end.
+  spec is_listed = any rival in old @rivals { is_same_order(rival, old @map.order) }
+  claim @rivals == if is_listed { old @rivals } else { old @rivals + [@map.order] }
+  claim identical(self, Draft { ..old self, rivals: @rivals })
+
   if not @has_rival(@map.order) { @rivals.push(@map.order) }
 }
 

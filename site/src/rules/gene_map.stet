@@ -41,3 +41,14 @@ fn list_distinct_orders() -> List<Order> {
 
   orders
 }
+
+// However the genes are lined up, that order or its reverse is listed exactly once.
+pub proof fn each_order_is_listed_once(order: Order) {
+  claim distinct_orders.size == 12
+  claim distinct_orders.count(listed => is_same_order(listed, order)) == 1 by {
+    cases order[0]
+    cases order[1]
+    cases order[2]
+    cases order[3]
+  }
+}

@@ -113,6 +113,12 @@ test "what's deduced from the notebook is true" (level: Level, number: StudyNumb
   }
 }
 
+test "the ratings add up to 1, with the likeliest first" {
+  chances = rate(aimless_study(each(Level.all), each(1..=5)).notebook()).map(it => it.chance)
+  expect (chances.sum() - 1.0).abs() < 1e-9
+  for i in 1..12 { expect chances[i - 1] >= chances[i] >= 0.0 }
+}
+
 test "even after aimless crosses, the adviser's favorite is right as often as the adviser says" {
   set_time_limit(120s)
   var surplus = 0.0, variance = 0.0

@@ -1,8 +1,8 @@
 // The marks, and the truth beside the student's answer.
 import icons { Icon }
 import ../game
-import ../rules/adviser { rate }
-import ../rules/gene_map { Order, is_same_order }
+import ../rules/adviser { rate, rating_of }
+import ../rules/gene_map { is_same_order }
 import ../rules/genes { GeneSet, no_genes }
 import ../rules/species { Species }
 import ../rules/study { Outcome }
@@ -105,7 +105,8 @@ view SpeciesFigure(title: Str, species: Species, mistakes: GeneSet = no_genes) {
 
 fn hindsight(outcome: Outcome) -> Text {
   (drawn, actual) = (outcome.answer.map.order, outcome.truth.map.order)
-  (ours, theirs) = (chance_of(drawn), chance_of(actual))
+  ratings = rate(game.notebook)
+  (ours, theirs) = (rating_of(drawn, ratings).chance, rating_of(actual, ratings).chance)
   opening = "From the {game.notebook.seen_count()} offspring that you sorted, I'd have rated your"
     + " order at {chance_text(ours)}"
   if is_same_order(drawn, actual) {
@@ -122,8 +123,4 @@ fn hindsight(outcome: Outcome) -> Text {
 
     "{opening}, and the true one at {chance_text(theirs)}. {moral}"
   }
-}
-
-fn chance_of(order: Order) -> F64 {
-  rate(game.notebook).filter(it => is_same_order(it.order, order))[0].chance
 }
