@@ -3,16 +3,24 @@ import widgets/dialog
 import widgets/toasts
 import widgets/tooltips
 import ./game
+import ./rules/study { Study }
 import ./views/field_guide { FieldGuide }
 import ./views/map_editor { MapEditor }
 import ./views/masthead { Masthead }
 import ./views/new_study { NewStudy }
+import ./views/parade { Parade }
 import ./views/pens { Pens }
 import ./views/results { Results }
+import ./views/sorter { Sorter }
 import ./views/stage { Stage }
 import ./views/tally_sheet { TallySheet }
 
 view Page() {
+  // Only the gate sees an offspring before it's sorted, so nothing that the adviser says can depend
+  // on one. game.march sorts them, and game.cross only asks whether any are left.
+  claim never uses Study.queue except [Parade, Sorter, game.march, game.cross]
+  claim never uses Study.has_newcomer except [Parade, Sorter, game.march]
+
   var is_choosing = false
   var is_reading_guide = false
   var is_still = false

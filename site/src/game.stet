@@ -16,15 +16,22 @@ data Progress is Json { study: Study, draft: Draft = Draft {} }
 var first_visit = Progress { study: Study(:practical, random_number()) }
 live progress = storage.slot("progress", @first_visit)
 
-pub live study = @progress.value.study
+// The study holds the secrets, so the views only get the parts of it that follow.
+live study = @progress.value.study
+
+pub live level = @study.level
+pub live number = @study.number
+pub live broods_left = @study.broods_left()
 pub live draft = @progress.value.draft
 pub live notebook = @study.notebook()
 pub live known = deduce(@notebook)
 pub live outcome = @study.outcome()
 pub live is_over = @outcome is not none
-pub live queue = @study.queue()
-pub live is_parading = not @queue.is_empty()
-pub live has_newcomer = @study.has_newcomer()
+pub live is_parading = @notebook.is_parading()
+
+// These tell of offspring that haven't been sorted, so Page lets only the gate use them.
+pub fn queue() -> List<Gait> { @study.queue() }
+pub fn has_newcomer() -> Bool { @study.has_newcomer() }
 
 // The newest brood's offspring that have passed the gate.
 pub live passed = @notebook.crosses.last()?.seen else []
@@ -86,7 +93,7 @@ pub fn keep(brood: Int, gait: Gait) {
 
 // The parade moves by itself, and stops for each walk that has no pen yet.
 task march {
-  run while @is_parading and not @has_newcomer
+  run while @is_parading and not has_newcomer()
 
   loop {
     await sleep(@step_time)

@@ -1,4 +1,5 @@
 // What the student has seen: walks and family ties, and nothing about genomes or the true map.
+import ./brood { brood_size }
 import ./genes { Gait }
 
 // A creature in the paddock. Its id is its place in the stock, and a founder has no brood.
@@ -55,3 +56,5 @@ spec fn offspring_of(crosses: [Cross], a: Int, b: Int) -> [Gait] {
 }
 
 pub fn Notebook.seen_count(self) -> Int { @crosses.sum(cross => cross.seen.size) }
+
+pub fn Notebook.is_parading(self) -> Bool { @crosses.any(cross => cross.seen.size < brood_size) }

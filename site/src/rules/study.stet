@@ -265,6 +265,8 @@ pub fn Study.notebook(self) -> Notebook {
     result.stock[id] == Breeder { id, gait, brood: resident.birth?.brood }
   }
 
+  claim result.is_parading() == not @queue().is_empty()
+
   var stock = List<Breeder>(), crosses = List<Cross>()
   for id, Resident { genome, birth } in @stock {
     stock.push(Breeder { id, gait: genome.gait(@species.dominant), brood: birth?.brood })
@@ -277,21 +279,25 @@ pub fn Study.notebook(self) -> Notebook {
   Notebook { stock, crosses }
 }
 
-// Two studies that have looked the same have the same notebook, whatever their true maps, their
-// genomes and their unsorted offspring may be.
-pub proof fn notebook_keeps_secrets(a: Study, b: Study) {
-  require a.stock.size == b.stock.size and a.matings.size == b.matings.size
-  require every id, ours in a.stock {
-    theirs = b.stock[id]
-    ours.birth?.brood == theirs.birth?.brood
-      and ours.genome.gait(a.species.dominant) == theirs.genome.gait(b.species.dominant)
-  }
+// Whether two studies have the same family ties, and the same walks in the paddock and the pens.
+// Their true maps, their genomes and their unsorted offspring may all differ.
+pub spec fn have_looked_alike(a: Study, b: Study) -> Bool {
+  a.stock.size == b.stock.size
+    and a.matings.size == b.matings.size
+    and (every id, ours in a.stock {
+      theirs = b.stock[id]
+      ours.birth?.brood == theirs.birth?.brood
+        and ours.genome.gait(a.species.dominant) == theirs.genome.gait(b.species.dominant)
+    })
+    and every i, ours in a.matings {
+      theirs = b.matings[i]
+      (ours.mother, ours.father) == (theirs.mother, theirs.father)
+        and ours.brood.seen(a.species.dominant) == theirs.brood.seen(b.species.dominant)
+    }
+}
 
-  require every i, ours in a.matings {
-    theirs = b.matings[i]
-    (ours.mother, ours.father) == (theirs.mother, theirs.father)
-      and ours.brood.seen(a.species.dominant) == theirs.brood.seen(b.species.dominant)
-  }
+pub proof fn notebook_keeps_secrets(a: Study, b: Study) {
+  require have_looked_alike(a, b)
 
   claim a.notebook() == b.notebook()
 }

@@ -15,7 +15,7 @@ live obstacle: Text? = if game.draft.answer() is none {
 action hand_in() {
   skip if running
 
-  left = game.study.broods_left()
+  left = game.broods_left
   reminder = if left > 0 { " You still have {left.with_noun("brood", "broods")}." } else { "" }
   detail = "You'll see the truth, and this study will be over.{reminder}"
   if await dialog.confirm(

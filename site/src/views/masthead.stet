@@ -28,13 +28,13 @@ pub view Masthead(edit is_still: Bool, on.help, on.new_study) {
 }
 
 view Eggs() {
-  live left = game.study.broods_left()
+  live left = game.broods_left
 
   <p class="eggs">
-    for i in 0..game.study.level.broods { <span class="egg" class.spent={i >= @left}></span> }
+    for i in 0..game.level.broods { <span class="egg" class.spent={i >= @left}></span> }
     <span class="caption">
       <strong>"{@left.with_noun("brood", "broods")} left"</strong>
-      <small class="muted">"{game.study.level.title}, no. {game.study.number}"</small>
+      <small class="muted">"{game.level.title}, no. {game.number}"</small>
     </span>
   </p>
 }

@@ -11,7 +11,7 @@ fn start_parade() {
 }
 
 pub view Matchmaker() {
-  live has_broods = game.study.broods_left() > 0
+  live has_broods = game.broods_left > 0
   live next_step = hints.next_step(game.notebook)
   live hint = match game.parents {
     _ if not @has_broods => hints.out_of_broods

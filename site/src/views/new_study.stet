@@ -5,7 +5,7 @@ import ../rules/level { Level }
 import ../rules/study { StudyNumber }
 
 pub view NewStudy(on.close) {
-  var level = game.study.level
+  var level = game.level
   var number: StudyNumber? = game.random_number()
 
   fn begin() {

@@ -10,14 +10,14 @@ const spacing = 165
 const reach = 5
 
 pub view Parade() {
-  live line = game.passed + game.queue
   live at_gate = game.passed.size
 
-  next = game.queue.first() else return
+  line = game.passed + game.queue()
+  next = line.get(@at_gate) else return
 
   <svg
     class="parade"
-    class.halted={game.has_newcomer}
+    class.halted={game.has_newcomer()}
     viewBox="-800 -305 1600 335"
     preserveAspectRatio="xMidYMax slice"
     role="img"
@@ -26,13 +26,13 @@ pub view Parade() {
   >
     <rect class="track" x="-800" y="-18" width="1600" height="38"/>
     <Gate number={@at_gate + 1}/>
-    for place in max(0, @at_gate - reach)..min(@line.size, @at_gate + reach + 1) {
+    for place in max(0, @at_gate - reach)..min(line.size, @at_gate + reach + 1) {
       <g
         class="marcher"
         class.at-gate={place == @at_gate}
         style.--x="{(@at_gate - place) * spacing}px"
       >
-        <Walker gait={@line[place]} look={place}/>
+        <Walker gait={line[place]} look={place}/>
       </g>
     }
   </svg>
@@ -44,6 +44,6 @@ view Gate(number: Int) {
   <path class="posts stripes" d="M -88 -18 V -272 M 88 -18 V -272"/>
   <rect class="sign" x="-102" y="-288" width="204" height="32" rx="9"/>
   <text y="-266">
-    if game.has_newcomer { "No. {number}: a new walk!" } else { "No. {number} of {brood_size}" }
+    if game.has_newcomer() { "No. {number}: a new walk!" } else { "No. {number} of {brood_size}" }
   </text>
 }

@@ -26,8 +26,8 @@ pub view Sorter() {
   }
 
   fn open_pen() {
-    if not game.has_newcomer { return }
-    @mistake = game.queue[0].differences(@guess).list().first()
+    if not game.has_newcomer() { return }
+    @mistake = game.queue()[0].differences(@guess).list().first()
     if game.sort_as(@guess) { @guess = no_genes }
   }
 
@@ -41,7 +41,7 @@ pub view Sorter() {
     on.keydown={if @listener.press(event, commands) is some(gene) { toggle(gene) }}
   >
     <p role="status">
-      if not game.has_newcomer {
+      if not game.has_newcomer() {
         "These have a pen already, and know the way. The parade will stop at the next new walk."
       } else if @mistake is some(gene) {
         <strong class="danger">"Not quite. "</strong> {second_look(gene)}
@@ -65,11 +65,11 @@ pub view Sorter() {
       }
     </div>
     // It's never really disabled, so that it keeps the focus from one newcomer to the next.
-    <button class="primary" id="open-pen" autofocus aria-disabled={not game.has_newcomer}>
+    <button class="primary" id="open-pen" autofocus aria-disabled={not game.has_newcomer()}>
       "Open a pen"
     </button>
     <div class="skips">
-      <button type="button" class="small" aria-disabled={game.has_newcomer} on.click={hurry()}>
+      <button type="button" class="small" aria-disabled={game.has_newcomer()} on.click={hurry()}>
         <Icon name={icons.fast_forward}/>"Hurry"
       </button>
       <button type="button" class="small" on.click={game.sort_rest()}>
