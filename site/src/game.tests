@@ -41,6 +41,19 @@ test "a hand-in that was begun before another tab started over doesn't end the n
   expect second.is_disabled("Hand in") and second.count(css("#results")) == 0
 }
 
+test "a hand-in that lands in another tab's parade is judged by the offspring that were sorted" {
+  first = breed_hybrid()
+  player.name_dominant(first, "hops, strides, faces front, bows")
+  first.click("Hand in")
+  player.cross(open_tab("/"), "Gladys", "Agatha")
+  first.click("Hand it in")
+  first.reload()
+  expect first.has_text(
+    css(".hindsight"),
+    "the 50 offspring that you sorted, I'd have rated your order at 8%, and the true one at 8%.",
+  )
+}
+
 test "a save that's damaged, or that breaks the rules, gives way to a fresh study" {
   tab = breed_hybrid()
   saved = tab.stored(:local, "progress") else panic("nothing was saved")

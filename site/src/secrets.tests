@@ -1,0 +1,96 @@
+// Opens the page on two studies that have looked alike, and compares what it shows.
+import json { Json }
+import random
+import test_tabs { BrowserTab, css, open_tab }
+import ./rules/brood { brood_size }
+import ./rules/draft { Draft }
+import ./rules/gene_map { GeneMap, distinct_orders }
+import ./rules/heredity { Genome, conceive }
+import ./rules/level { Level }
+import ./rules/species { Species }
+import ./rules/study { Resident }
+
+with test_tabs
+
+// A study as it's saved, with its secrets open.
+data SavedBrood is Json { mother: Genome, father: Genome, young: List<Genome>, sorted: Int }
+data SavedMating is Json { mother: Int, father: Int, brood: SavedBrood }
+
+data SavedStudy is Json {
+  number: Int,
+  level: Level,
+  species: Species,
+  stock: List<Resident>,
+  matings: List<SavedMating>,
+}
+
+// Gladys, the hybrid, has been crossed with Agatha, and this many of their young have been sorted.
+fn test_cross(sorted: Int) -> Study {
+  var study = Study(:practical, 1)
+  study.cross(3, 4)
+  hybrid = study.queue()[0]
+  study.sort_rest()
+  _ = study.keep(0, hybrid)
+  study.cross(6, 0)
+  for gait in study.queue()[..sorted] { _ = study.sort_as(gait) }
+  study
+}
+
+// The same study with another true map, from which those still in line have been bred afresh.
+fn twin_of(study: Study) -> Study {
+  var save = json.decode<SavedStudy>(json.encode(study)), rng = random.new(1)
+  map = GeneMap { order: [:shuffle, :hop, :swivel, :bow], gaps: [40, 5, 40] }
+  save.species.map = map
+  edit brood = save.matings[1].brood
+  for place in brood.sorted..brood_size {
+    brood.young[place] = conceive(brood.mother, brood.father, map, edit rng)
+  }
+
+  json.decode<Study>(json.encode(save))
+}
+
+// Every order has been put forward, so that all twelve ratings show.
+fn open(study: Study, browser: Str) -> BrowserTab {
+  tab = open_tab("/", browser: browser)
+  draft = Draft { rivals: distinct_orders }
+  tab.store(:local, "progress", "\{\"study\":{json.encode(study)},\"draft\":{json.encode(draft)}}")
+  tab
+}
+
+fn all_but_the_gate(tab: BrowserTab) -> List<Text> {
+  tab.texts(css("main > :not(.stage), .stage .professor, .paddock"))
+}
+
+test "partway through a parade, nothing but the gate tells of those who are still in line" {
+  study = test_cross(each(0, 1, 25, 45))
+  (ours, theirs) = (open(study, "ours"), open(twin_of(study), "theirs"))
+  expect ours.count(css(".parade")) == 1 and ours.count(css(".ratings li")) == 12
+  expect all_but_the_gate(ours) == all_but_the_gate(theirs)
+
+  // The adviser has a reading for three genes, for two and for one.
+  for gene in ["swivel", "shuffle", "bow"] {
+    for tab in [ours, theirs] { tab.click("Count by {gene}") }
+    expect all_but_the_gate(ours) == all_but_the_gate(theirs)
+  }
+
+  // Each of these would have shown a leak, since it differs once the rest have been seen.
+  for tab in [ours, theirs] {
+    for target in ["Count by bow", "Sort the rest for me"] { tab.click(target) }
+  }
+
+  for part in [".reading", ".arc", ".ratings", ".counts"] {
+    expect ours.texts(css(part)) != theirs.texts(css(part))
+  }
+
+  expect all_but_the_gate(ours) != all_but_the_gate(theirs)
+}
+
+test "between parades, no hint or forecast tells of the true map" {
+  study = test_cross(brood_size)
+  (ours, theirs) = (open(study, "ours"), open(twin_of(study), "theirs"))
+  expect ours.has_text(css(".hint"), "Rare walks") and ours.screen() == theirs.screen()
+  for target in ["Gladys", "Agatha", "Basil", "Keep one that hops, shuffles, swivels and bows"] {
+    for tab in [ours, theirs] { tab.click(target) }
+    expect ours.screen() == theirs.screen()
+  }
+}
