@@ -10,6 +10,18 @@ pub data Cross { mother: Int, father: Int, seen: List<Gait> }
 
 pub data Notebook { stock: List<Breeder>, crosses: List<Cross> }
 
+// Each parent is in the stock, and each creature that was kept has a brood and follows its parents.
+pub spec fn has_whole_pedigree(notebook: Notebook) -> Bool {
+  (every cross in notebook.crosses {
+    0 <= cross.mother < notebook.stock.size and 0 <= cross.father < notebook.stock.size
+  })
+    and every id, breeder in notebook.stock {
+      if breeder.brood is some(brood) {
+        notebook.crosses.get(brood) is some(cross) and cross.mother < id and cross.father < id
+      }
+    }
+}
+
 // The creatures are hermaphrodites, so it makes no difference which parent is which.
 pub fn Cross.is_between(self, a: Int, b: Int) -> Bool {
   claim result == (min(@mother, @father) == min(a, b) and max(@mother, @father) == max(a, b))

@@ -2,10 +2,11 @@
 import json { Json }
 import random { Rng }
 import ./brood { Brood, brood_size }
+import ./deduction { deduce }
 import ./genes { Gait }
 import ./heredity { Genome, true_breeding }
 import ./level { Level }
-import ./notebook { Breeder, Cross, Notebook }
+import ./notebook { Breeder, Cross, Notebook, has_whole_pedigree }
 import ./species { Species, random_species }
 
 pub const last_number = 9999
@@ -265,6 +266,7 @@ pub fn Study.notebook(self) -> Notebook {
     result.stock[id] == Breeder { id, gait, brood: resident.birth?.brood }
   }
 
+  claim has_whole_pedigree(result)
   claim result.is_parading() == not @queue().is_empty()
 
   var stock = List<Breeder>(), crosses = List<Cross>()
@@ -300,4 +302,12 @@ pub proof fn notebook_keeps_secrets(a: Study, b: Study) {
   require have_looked_alike(a, b)
 
   claim a.notebook() == b.notebook()
+}
+
+// Nothing calls this. It proves that no study, played or read from a save, makes `deduce` panic.
+pub fn deduce_accepts(study: Study) -> Bool {
+  claim never panics
+  claim result
+
+  deduce(study.notebook()).genomes.size == study.stock.size
 }

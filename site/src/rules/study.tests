@@ -1,6 +1,7 @@
 import ./adviser { rate }
-import ./deduction { deduce }
 import ./gene_map { is_same_order }
+import ./linkage { linkages, test_cross }
+import ./plan { plan }
 import ./tally { tally }
 
 test "a level and a number always give the same study" {
@@ -103,14 +104,67 @@ fn aimless_study(level: Level, number: StudyNumber) -> Study {
   study
 }
 
-test "what's deduced from the notebook is true" (level: Level, number: StudyNumber) {
-  study = aimless_study(level, number)
+fn expect_true_deductions(study: Study) {
   known = deduce(study.notebook())
   expect known.dominant == study.species.dominant.within(known.settled)
   for id, Resident { genome, .. } in study.stock {
     mirrored = Genome { maternal: genome.paternal, paternal: genome.maternal }
     expect known.genomes[id].has(genome) or known.genomes[id].has(mirrored)
   }
+}
+
+test "what's deduced from the notebook is true" (level: Level, number: StudyNumber) {
+  expect_true_deductions(aimless_study(level, number))
+}
+
+// Counts each arc's crossovers from the hidden chromosomes, where the adviser only has walks.
+fn expect_true_arcs(study: Study) {
+  known = deduce(study.notebook())
+  for linkage in linkages(study.notebook(), known) {
+    [a, b] = linkage.pair.list() else panic("an arc joins two genes")
+    var parted = 0, counted = 0
+    for Mating { mother, father, brood } in study.matings {
+      trial = test_cross(known, mother, father) else continue
+      if not (trial.genes.has(a) and trial.genes.has(b)) { continue }
+      given = study.stock[trial.hybrid].genome.maternal
+      for child in brood.young[..brood.sorted] {
+        passed = if trial.hybrid == mother { child.maternal } else { child.paternal }
+        if (passed.has(a) == given.has(a)) != (passed.has(b) == given.has(b)) { parted += 1 }
+        counted += 1
+      }
+    }
+
+    expect (linkage.parted, linkage.counted) == (parted, counted)
+  }
+}
+
+fn expect_workable_plan(take study: Study) {
+  if not study.can_cross(0, 1) { return }
+  match plan(study.notebook()) {
+    :breed_hybrid(genes) => expect genes.count() >= 2
+    :keep(brood, gait) => expect study.keep(brood, gait)
+    :run(cross) => expect study.can_cross(cross.hybrid, cross.tester)
+  }
+}
+
+test "the advice is sound at each turn of any study, parades included" (seed: u32, level: Level) {
+  set_time_limit(120s)
+  var rng = random.new(seed)
+  var study = Study(level, 1 + rng.below(last_number))
+  while study.broods_left() > 0 or not study.queue().is_empty() {
+    study.cross(study.stock.size - 1 - rng.below(3), rng.below(study.stock.size))
+    queue = study.queue()
+    for gait in queue[..min(rng.below(60), queue.size)] { _ = study.sort_as(gait) }
+    for brood, cross in study.notebook().crosses {
+      if cross.seen.get(rng.below(150)) is some(gait) { _ = study.keep(brood, gait) }
+    }
+
+    expect_true_deductions(study)
+    expect_true_arcs(study)
+    expect_workable_plan(study)
+  }
+
+  expect json.try_decode<Study>(json.encode(study)) == study
 }
 
 test "the ratings add up to 1, with the likeliest first" {
@@ -205,4 +259,23 @@ test "a save whose family history couldn't have happened is refused" {
   }
 
   expect json.try_decode<Study>(json.encode(save)) is none
+}
+
+test "a save with any one digit changed is refused, or else still gets sound advice" {
+  set_time_limit(120s)
+  saved = json.encode(three_broods())
+  digit = each("0", "1", "3", "7")
+  var accepted = 0, refused = 0
+  for at, byte in saved.bytes {
+    if not byte.is_digit() or byte == digit[0] { continue }
+    if json.try_decode<Study>("{saved[..at]}{digit}{saved[at + 1..]}") is some(study) {
+      accepted += 1
+      expect_true_deductions(study)
+      expect_true_arcs(study)
+    } else {
+      refused += 1
+    }
+  }
+
+  expect accepted > 0 and refused > 0
 }
