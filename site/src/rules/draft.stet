@@ -19,6 +19,10 @@ pub fn Draft.says_dominant(self, gene: Gene, is_silly: Bool) -> Bool {
 
 pub fn Draft.name_dominant(edit self, gene: Gene, is_silly: Bool) {
   claim @says_dominant(gene, is_silly)
+  claim every other: Gene {
+    other == gene
+      or (@named.has(other), @dominant.has(other)) == old (@named.has(other), @dominant.has(other))
+  }
 
   if not @named.has(gene) { @named = @named.toggled(gene) }
   if @dominant.has(gene) != is_silly { @dominant = @dominant.toggled(gene) }
@@ -37,5 +41,10 @@ pub fn Draft.put_forward(edit self) {
 
 // Gives none until all four dominant forms have been named.
 pub fn Draft.answer(self) -> Species? {
+  claim (result is not none) == Gene.all.all(gene => @named.has(gene))
+  claim if result is some(answer) {
+    answer.map == @map and every gene: Gene { @says_dominant(gene, answer.dominant.has(gene)) }
+  }
+
   if @named == all_genes { Species { dominant: @dominant, map: @map } } else { none }
 }

@@ -36,6 +36,11 @@ pub fn Genome.can_pass(self, chromosome: Chromosome) -> Bool {
 }
 
 pub fn Genome.is_child_of(self, mother: Genome, father: Genome) -> Bool {
+  claim result == every gene: Gene {
+    [mother.maternal.has(gene), mother.paternal.has(gene)].has(@maternal.has(gene))
+      and [father.maternal.has(gene), father.paternal.has(gene)].has(@paternal.has(gene))
+  }
+
   mother.can_pass(@maternal) and father.can_pass(@paternal)
 }
 
@@ -52,6 +57,10 @@ pub fn Genome.gamete(self, from_paternal: GeneSet) -> Chromosome {
 // Copying runs along the chromosome, and changes sides at each gap that has a crossover.
 pub fn paternal_genes(order: Order, starts_paternal: Bool, crossovers: [Bool]) -> GeneSet {
   require crossovers.size == 3
+  claim result.has(order[0]) == starts_paternal
+  claim every gap in 0..3 {
+    (result.has(order[gap]) != result.has(order[gap + 1])) == crossovers[gap]
+  }
 
   var genes = no_genes, is_paternal = starts_paternal
   for i, gene in order {

@@ -27,6 +27,10 @@ pub fn TestCross.covers(self, genes: GeneSet) -> Bool { genes.within(@genes) == 
 
 // Whether these genes all came from the same one of the hybrid's chromosomes.
 pub fn TestCross.is_parental(self, gait: Gait, genes: GeneSet) -> Bool {
+  claim result
+    == (Gene.all.all(gene => not genes.has(gene) or gait.has(gene) == @parental.has(gene))
+      or Gene.all.all(gene => not genes.has(gene) or gait.has(gene) != @parental.has(gene)))
+
   swapped = gait.differences(@parental).within(genes)
   swapped == no_genes or swapped == genes
 }
@@ -34,7 +38,25 @@ pub fn TestCross.is_parental(self, gait: Gait, genes: GeneSet) -> Bool {
 // Of three genes, the middle one takes two crossovers to swap by itself, so it does that least
 // often. Gives none for a tie.
 pub fn TestCross.middle_gene(self, gaits: [Gait], trio: GeneSet) -> Gene? {
-  counts = trio.list().map(gene => (gene, @lone_swaps(gaits, trio, gene)))
+  claim every gene: Gene {
+    is_rarest = every other in trio.list() {
+      other == gene or @lone_swaps(gaits, trio, gene) < @lone_swaps(gaits, trio, other)
+    }
+
+    (result == gene) == (trio.list().size == 3 and trio.has(gene) and is_rarest)
+  }
+
+  rarest_of_three(trio.list().map(gene => (gene, @lone_swaps(gaits, trio, gene))))
+}
+
+fn rarest_of_three(counts: [(Gene, Int)]) -> Gene? {
+  claim result == match counts {
+    [a, b, c] if a.1 < b.1 and a.1 < c.1 => some(a.0)
+    [a, b, c] if b.1 < a.1 and b.1 < c.1 => some(b.0)
+    [a, b, c] if c.1 < a.1 and c.1 < b.1 => some(c.0)
+    else => none
+  }
+
   [(rarest, fewest), (_, next_fewest), _] = counts.sorted_by(it => it.1) else return none
   if fewest < next_fewest { rarest } else { none }
 }
@@ -48,11 +70,23 @@ fn TestCross.lone_swaps(self, gaits: [Gait], trio: GeneSet, gene: Gene) -> Int {
 pub data Linkage { key pair: GeneSet, parted: Int = 0, counted: Int = 0 }
 
 pub fn Linkage.percent(self) -> Int? {
+  claim (result is none) == (@counted == 0)
+
+  // It's the nearest whole number.
+  claim if result is some(percent) and 0 <= @parted <= @counted {
+    -@counted <= 2 * (percent * @counted - 100 * @parted) <= @counted
+  }
+
   if @counted == 0 { none } else { (@parted * 100 + @counted / 2) / @counted }
 }
 
 // Gives one for each of the six pairs of genes.
 pub fn linkages(notebook: Notebook, known: Deductions) -> List<Linkage> {
+  // No arc counts more offspring than have been seen, or says that over 100% of them were parted.
+  claim every linkage in result {
+    0 <= linkage.parted <= linkage.counted <= notebook.crosses.sum(cross => cross.seen.size)
+  }
+
   var all = all_sets.filter(set => set.count() == 2).map(pair => Linkage { pair })
   for cross in notebook.crosses {
     reading = test_cross(known, cross.mother, cross.father) else continue

@@ -158,6 +158,8 @@ pub fn Study.cross(edit self, mother: Int, father: Int) {
     identical(self, old self)
   }
 
+  claim before Brood.new(_, _, map, _) { map == old @species.map }
+
   if not @can_cross(mother, father) { return }
   var rng = dice(@level, @number, @matings.size + 1)
   brood = Brood(@stock[mother].genome, @stock[father].genome, @species.map, edit rng)
@@ -245,7 +247,9 @@ pub data Outcome { answer: Species, truth: Species, genomes: List<Genome> }
 
 pub fn Study.outcome(self) -> Outcome? {
   claim result?.answer == @answer
-  claim if result is some(outcome) { outcome.truth == @species }
+  claim if result is some(outcome) {
+    outcome.truth == @species and outcome.genomes == @stock.map(resident => resident.genome)
+  }
 
   answer = try @answer
   Outcome { answer, truth: @species, genomes: @stock.map(resident => resident.genome) }

@@ -10,6 +10,21 @@ test "a level and a number always give the same study" {
   expect Study(:thesis, 7).species != Study(:practical, 7).species
 }
 
+// The walks are the six founders', and then each brood's firstborn's.
+test "a number that a class has shared gives the puzzle that it gave in earlier versions" {
+  puzzles = Level.all.map(level => {
+    study = aimless_study(level, 42)
+    Species { dominant, map } = study.species
+    "{dominant.list()} {map.order} {map.gaps} {study.notebook().stock.map(it => Int(it.gait.bits))}"
+  })
+
+  expect puzzles == [
+    "[hop, shuffle] [hop, swivel, bow, shuffle] [16, 25, 11] [10, 5, 4, 3, 11, 12, 10, 2, 11, 11, 11]",
+    "[shuffle] [hop, swivel, shuffle, bow] [9, 23, 19] [1, 7, 4, 0, 13, 10, 2, 2, 4, 10, 0, 4]",
+    "[hop, swivel] [hop, bow, shuffle, swivel] [25, 12, 16] [1, 13, 2, 8, 14, 7, 5, 1, 6, 4, 6, 6, 0]",
+  ]
+}
+
 test "a cross needs two creatures, a finished parade and a brood to spend" {
   var study = Study(:practical, 1)
   expect not study.can_cross(2, 2) and not study.can_cross(0, 6) and not study.can_cross(-1, 0)
