@@ -3,7 +3,7 @@
 import ./deduction { Deductions }
 import ./genes { Gait, Gene, GeneSet, all_sets, no_genes }
 import ./heredity { Chromosome }
-import ./notebook { Notebook }
+import ./notebook { Cross, Notebook }
 
 // `parental` is either of the hybrid's two chromosomes, which are opposites in `genes`.
 pub data TestCross { hybrid: Int, tester: Int, genes: GeneSet, parental: Chromosome }
@@ -82,6 +82,12 @@ pub fn Linkage.percent(self) -> Int? {
 
 // Gives one for each of the six pairs of genes.
 pub fn linkages(notebook: Notebook, known: Deductions) -> List<Linkage> {
+  claim result.size == 6
+  claim every linkage in result {
+    linkage.counted == notebook.crosses.sum(cross => counts_in(cross, known, linkage.pair).1)
+      and linkage.parted == notebook.crosses.sum(cross => counts_in(cross, known, linkage.pair).0)
+  }
+
   // No arc counts more offspring than have been seen, or says that over 100% of them were parted.
   claim every linkage in result {
     0 <= linkage.parted <= linkage.counted <= notebook.crosses.sum(cross => cross.seen.size)
@@ -98,4 +104,11 @@ pub fn linkages(notebook: Notebook, known: Deductions) -> List<Linkage> {
   }
 
   all
+}
+
+// How many of a brood show this pair parted, and how many could have.
+spec fn counts_in(cross: Cross, known: Deductions, pair: GeneSet) -> (Int, Int) {
+  trial = test_cross(known, cross.mother, cross.father) else return (0, 0)
+  if not trial.covers(pair) { return (0, 0) }
+  (cross.seen.count(gait => not trial.is_parental(gait, pair)), cross.seen.size)
 }

@@ -62,7 +62,7 @@ pub type Study {
   claim every method {
     @number == old @number and @level == old @level and @species == old @species
   }
-  // What has happened stays so. No creature or brood is changed or lost, and nothing is unsorted.
+  // What has happened stays so. No creature or brood is changed or lost, and no sorting is undone.
   claim every method {
     (old @stock).is_prefix_of(@stock) and every i, mating in old @matings {
       @matings.get(i) is some(now) and is_further_sorted(mating, now)
