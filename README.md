@@ -23,12 +23,19 @@ There are three levels, whose founders call for different plans. A level and a n
 | Rule | Proved | Only tested |
 |-|-|-|
 | Every offspring gets exactly one copy of each gene from each parent. | Each offspring has a chromosome from each of the two chosen parents, and each gene on it is one of that parent's two copies. Its walk shows the dominant form wherever its copies differ, and never a form that neither parent carries. | Each copy is passed on half the time, and crossovers come as often as the map says. |
-| The tallies always add up to the brood. | At any point in a parade, the pens and those still waiting add up to the brood. No walk has two pens, and each pen's count is right. Pooling broods, or counting by fewer genes, keeps the total. | The crossover counts, the percentages, and the clue to the middle gene. |
-| A reversed map counts as correct. | An order is marked right just when it's the true one or its reverse. Reversing an answer never changes a mark, and the true answer reversed wins all three. | The adviser treats an order and its reverse as one rival. |
-| The adviser uses only the offspring that you've seen. | Two studies with the same family ties, and the same walks in the paddock and the pens, have the same notebook, whatever their maps, genomes and unsorted offspring are. | The page gives the adviser that notebook, which is all that the rating function takes. The ratings match a plain model for test crosses, and in simulated studies are right about as often as they say. |
-| The broods are limited, and you get one answer. | A study never has more broods than its level allows. A second answer can't replace the first. | Nothing is bred after you hand in. Following the adviser's plan finds the true order in at least 47 of each level's first 50 studies. |
+| A creature that you keep is the offspring that it was. | It comes from the brood and the pen that were asked for, and has that offspring's own genome. Keeping succeeds just when the pen has one that hasn't been kept. Founders are purebred, and nobody is their own ancestor. | The buttons ask for the right brood and pen. |
+| The puzzle doesn't change as you play. | No move changes the hidden species, or changes or loses a creature or an offspring. A cross only adds one unsorted brood, sorting only moves the line on, keeping only adds one creature, and only handing in sets the answer. | A level and a number give the same puzzle from one version to the next. |
+| The tallies always add up to the brood. | At any point in a parade, the pens and those still waiting add up to the brood. No walk has two pens, and each pen's count is right. Each pair that was crossed has one pool, with all of their sorted offspring and nobody else's. Whichever genes you count by, each offspring is counted once, in the row for its walk. | The sheet shows the pool and the genes that you chose, and each row's percentage. |
+| The rarest combinations betray the middle gene. | Of three genes, the adviser picks the one with the fewest lone swaps, or none for a tie. Each arc adds up the crosses that were found to test its pair, and is rounded to the nearest percent. | Counting the swaps, deducing the parents' genomes, finding the test crosses, and the adviser's wording. In random studies, the deductions and the arcs agree with the hidden genomes. |
+| A reversed map counts as correct. | An order is marked right just when it's the true one or its reverse. Reversing an answer never changes a mark, and the true answer reversed wins all three. Every order has exactly one rating, which it shares with its reverse, and the results always find it. | The ratings add up to 100%, with the likeliest first. |
+| The adviser uses only the offspring that you've seen. | Two studies with the same family ties, and the same walks in the paddock and the pens, have the same notebook, whatever their maps, genomes and unsorted offspring are. The hints, forecasts, readings, arcs and ratings that are made from it are the same too. For the views, see below. | Two such studies show the same text everywhere but at the gate, before, during and after a parade. The ratings match a plain model for test crosses, and in simulated studies are right about as often as they say. |
+| The broods are limited, and you get one answer. | A study never has more broods than its level allows. Two creatures can be crossed just when a brood is left, the last one is sorted, and no answer is in. A second answer can't replace the first, and nothing is bred after it. | The adviser's plan can be followed, and finds the true order in at least 47 of each level's first 50 studies. |
 
-Nothing that the page draws is proved. Page tests read back the pens, the tally, the map, the ratings and the results. The animations were checked only by eye, in still pictures.
+**Where the proofs stop.** They're about the rules and the adviser's functions. Nothing that the page draws is proved, and nor is what a click passes to the rules. Page tests read back the pens, the tally, the map, the ratings and the results, and the animations were checked only by eye, in still pictures. A proof says nothing of a call that panics. It's proved that no study's notebook makes `deduce` panic, but that's only tested of the rest of the adviser.
+
+**Checked by the compiler.** Only the gate's two views, Parade and Sorter, can read the unsorted line, however indirectly (the claims in app.stet). Only game.stet can read the save or call a study's functions, and only the paddock and the page's top view, which hands it to the results, can read the truth (package.stet). That wouldn't stop those views from passing on what they see, or a new function of Study from giving out a secret through game.stet. Only the tests in secrets.tests look for that.
+
+**Checked as the page runs.** A save is tested against Study's and Brood's claims whenever it's read. One whose family history couldn't have happened gives way to a fresh study. It isn't compared with the puzzle that its number deals, so a consistent forgery is accepted.
 
 ## The genetics
 
@@ -40,6 +47,6 @@ Nothing that the page draws is proved. Page tests read back the pens, the tally,
 
 ## The code
 
-In site/src, rules/ has the genetics and every claim, with no vars or views. game.stet has the page's state, hints.stet and readings.stet have the adviser's words, and views/ draws it all.
+In site/src, rules/ has the genetics and its claims, with no vars or views. game.stet has the page's state, hints.stet and readings.stet have the adviser's words, secrets.stet proves that those give nothing away, and views/ draws it all.
 
 The page uses Stet's look, icons, data_table, sortable, dialog, tabs, toasts, tooltips and shortcuts. The rival maps are a list and not a data_table, since their ranking is the point, and the last row has to stay last.
