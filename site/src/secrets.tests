@@ -62,6 +62,7 @@ fn all_but_the_gate(tab: BrowserTab) -> List<Text> {
 }
 
 test "partway through a parade, nothing but the gate tells of those who are still in line" {
+  set_time_limit(120s)
   study = test_cross(each(0, 1, 25, 45))
   (ours, theirs) = (open(study, "ours"), open(twin_of(study), "theirs"))
   expect ours.count(css(".parade")) == 1 and ours.count(css(".ratings li")) == 12

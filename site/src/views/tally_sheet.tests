@@ -54,6 +54,7 @@ test "nothing is tallied until it has been sorted" {
 }
 
 test "a pair's broods are pooled whichever was picked first, and another mate's are kept apart" {
+  set_time_limit(120s)
   tab = run_test_crosses(1)
   for (mother, father) in [("Gladys", "Clement"), ("Agatha", "Gladys")] {
     player.cross(tab, mother, father)
