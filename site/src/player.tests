@@ -1,6 +1,6 @@
 // Steps that the page's tests share.
 import json
-import test_tabs { BrowserTab, open_tab }
+import test_tabs { BrowserTab, css, open_tab }
 import ./rules/study { Study }
 
 // Opens the first practical's study number 1. Hopping, shuffling, facing front and standing tall
@@ -55,4 +55,18 @@ pub fn name_dominant(tab: BrowserTab, forms: Str) {
 pub fn hand_in(tab: BrowserTab) {
   tab.click("Hand in")
   tab.click("Hand it in")
+}
+
+// Gladys is a hybrid for hop and shuffle, and Horace for swivel and bow. Each is recessive in the
+// other's genes, so a cross between them tests them both.
+pub fn breed_two_hybrids() -> BrowserTab {
+  tab = open_study()
+  for (mate, hybrid) in [("Dotty", "Gladys"), ("Enid", "Horace")] {
+    cross(tab, "Agatha", mate)
+    tab.click("Sort the rest for me")
+    tab.click(css(".pen button"))
+    tab.click(hybrid)
+  }
+
+  tab
 }

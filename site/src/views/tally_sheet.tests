@@ -1,5 +1,5 @@
 import test_tabs { BrowserTab, css }
-import ../player { breed_hybrid, run_test_crosses, start_first_parade }
+import ../player { breed_hybrid, breed_two_hybrids, run_test_crosses, start_first_parade }
 
 with test_tabs
 
@@ -66,4 +66,22 @@ test "a pair's broods are pooled whichever was picked first, and another mate's 
   expect tab.texts(css(".counts td strong")).join(" ") == "33 29 8 7 7 4 4 3 1 1 1 1 1"
   tab.click("Gladys × Clement")
   expect tab.texts(css(".counts td strong")).join(" ") == "13 8 8 8 5 4 3 1"
+}
+
+// These figures were added up by hand from the sixteen rows of the two broods' tally.
+test "a cross that tests both parents is read for both, whichever was picked first" {
+  set_time_limit(120s)
+  tab = breed_two_hybrids()
+  for (mother, father) in [("Gladys", "Horace"), ("Horace", "Gladys")] {
+    player.cross(tab, mother, father)
+    tab.click("Sort the rest for me")
+  }
+
+  expect tab.texts(css(".arc text")) == ["29%", "21%"]
+  expect reading(tab).starts_with("This cross only tests hop and shuffle, or swivel and bow.")
+  for gene in ["swivel", "bow"] { tab.click("Count by {gene}") }
+  expect reading(tab).starts_with("Crossovers parted hop and shuffle in 29 of these 100,")
+  for gene in ["swivel", "bow", "hop", "shuffle"] { tab.click("Count by {gene}") }
+  expect reading(tab).starts_with("Crossovers parted swivel and bow in 21 of these 100,")
+  expect tab.count(css(".share.mixed")) == 2
 }
