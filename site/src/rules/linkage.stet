@@ -13,6 +13,11 @@ pub fn test_cross(known: Deductions, a: Int, b: Int) -> TestCross? {
   test_of(known, a, b) else test_of(known, b, a)
 }
 
+// A brood is read the same way, whichever of its parents was picked first.
+pub proof fn picking_order_is_ignored(known: Deductions, a: Int, b: Int) {
+  claim test_cross(known, a, b) == test_cross(known, b, a)
+}
+
 fn test_of(known: Deductions, hybrid: Int, tester: Int) -> TestCross? {
   tester_gait = known.genomes[tester][0].gait(known.dominant)
   genes = known.hybrid_genes(hybrid).within(known.recessive_genes(tester_gait))

@@ -1,6 +1,7 @@
 import ./adviser { rate }
 import ./gene_map { is_same_order }
-import ./linkage { linkages, test_cross }
+import ./genes { GeneSet }
+import ./linkage { Linkage, linkages, test_cross }
 import ./plan { plan }
 import ./tally { tally }
 
@@ -150,6 +151,43 @@ fn expect_true_arcs(study: Study) {
     }
 
     expect (linkage.parted, linkage.counted) == (parted, counted)
+  }
+}
+
+// Whether the hidden genomes make this a test cross for both genes.
+fn shows_pair(hybrid: Genome, mate: Genome, pair: GeneSet, dominant: GeneSet) -> Bool {
+  pair.list().all(gene => {
+    hybrid.maternal.has(gene) != hybrid.paternal.has(gene)
+      and mate.gait(dominant).has(gene) != dominant.has(gene)
+  })
+}
+
+// The genomes of founders and their young are all known, so the adviser should overlook nothing.
+test "the arcs count every brood that shows a pair's crossovers" (seed: u32, level: Level) {
+  set_time_limit(120s)
+  var rng = random.new(seed)
+  var study = Study(level, 1 + rng.below(last_number))
+  for brood in 0..level.broods - 1 {
+    mother = rng.below(6)
+    study.cross(mother, (mother + 1 + rng.below(5)) % 6)
+    firstborn = study.queue()[0]
+    study.sort_rest()
+    _ = study.keep(brood, firstborn)
+  }
+
+  dominant = study.species.dominant
+  for mother, ours in study.stock {
+    for father, theirs in study.stock {
+      if mother == father { continue }
+      var bred = copy study
+      bred.cross(mother, father)
+      bred.sort_rest()
+      for Linkage { pair, counted, .. } in linkages(bred.notebook(), deduce(bred.notebook())) {
+        is_shown = shows_pair(ours.genome, theirs.genome, pair, dominant)
+          or shows_pair(theirs.genome, ours.genome, pair, dominant)
+        expect counted == if is_shown { brood_size } else { 0 }
+      }
+    }
   }
 }
 
