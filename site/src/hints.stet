@@ -1,7 +1,7 @@
 // What the adviser says about choosing parents.
 import ./rules/deduction { Deductions }
 import ./rules/genes { all_genes, no_genes }
-import ./rules/linkage { TestCross, test_cross }
+import ./rules/linkage { TestCross, test_crosses }
 import ./rules/notebook { Notebook }
 import ./rules/plan { plan }
 import ./words { describe, gene_names, name_of }
@@ -52,11 +52,16 @@ fn suggest(cross: TestCross, notebook: Notebook) -> Hint {
 // Says what a cross would show, before a brood is spent on it.
 pub fn forecast(notebook: Notebook, known: Deductions, a: Int, b: Int) -> Hint {
   differing = notebook.stock[a].gait.differences(notebook.stock[b].gait)
-  if test_cross(known, a, b) is some(cross) {
+  crosses = test_crosses(known, a, b)
+  if crosses is [cross] {
     Hint {
       headline: "A test cross for {cross.genes.count()} of the 4 genes.",
-      detail: "{name_of(cross.tester)} is recessive in {gene_names(cross.genes)}, so there the"
-        + " young will show just what {name_of(cross.hybrid)} passes on.",
+      detail: what_it_shows(cross),
+    }
+  } else if not crosses.is_empty() {
+    Hint {
+      headline: "Two test crosses in one brood.",
+      detail: crosses.map(what_it_shows).join(" "),
     }
   } else if not known.breeds_true(a) or not known.breeds_true(b) {
     Hint {
@@ -73,4 +78,9 @@ pub fn forecast(notebook: Notebook, known: Deductions, a: Int, b: Int) -> Hint {
         + " what's dominant there.",
     }
   }
+}
+
+fn what_it_shows(cross: TestCross) -> Text {
+  "{name_of(cross.tester)} is recessive in {gene_names(cross.genes)}, so there the young will show"
+    + " just what {name_of(cross.hybrid)} passes on."
 }

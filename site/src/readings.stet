@@ -2,7 +2,7 @@
 import ./rules/brood { brood_size }
 import ./rules/deduction { Deductions }
 import ./rules/genes { GeneSet }
-import ./rules/linkage { Linkage, TestCross, test_cross }
+import ./rules/linkage { Linkage, TestCross, test_cross_for, test_crosses }
 import ./rules/notebook { Cross }
 import ./words { gene_names }
 
@@ -13,13 +13,14 @@ pub fn reading_of(cross: Cross, known: Deductions, genes: GeneSet) -> Text {
       + " you see in the young is dominant."
   }
 
-  trial = test_cross(known, cross.mother, cross.father)
-    else return "This isn't a test cross, so its crossovers can't be counted one by one. I still weigh"
+  tested = test_crosses(known, cross.mother, cross.father).map(it => gene_names(it.genes))
+  if tested.is_empty() {
+    return "This isn't a test cross, so its crossovers can't be counted one by one. I still weigh"
       + " these offspring when I rate your maps."
-
-  if not trial.covers(genes) {
-    return "This cross only tests {gene_names(trial.genes)}. Try counting by just those."
   }
+
+  trial = test_cross_for(known, cross.mother, cross.father, genes)
+    else return "This cross only tests {tested.join(", or ")}. Try counting by just those."
 
   match genes.count() {
     4 => "Genes that sit close together travel together, so the hybrid mostly passes on the two"

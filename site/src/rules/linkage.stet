@@ -8,14 +8,24 @@ import ./notebook { Cross, Notebook }
 // `parental` is either of the hybrid's two chromosomes, which are opposites in `genes`.
 pub data TestCross { hybrid: Int, tester: Int, genes: GeneSet, parental: Chromosome }
 
-// Gives none unless these two make a test cross for two genes or more.
-pub fn test_cross(known: Deductions, a: Int, b: Int) -> TestCross? {
-  test_of(known, a, b) else test_of(known, b, a)
+// Gives each way in which these two make a test cross for two genes or more. There are two ways if
+// each is a hybrid where the other is recessive.
+pub fn test_crosses(known: Deductions, a: Int, b: Int) -> List<TestCross> {
+  (elder, younger) = (min(a, b), max(a, b))
+  var found = List<TestCross>()
+  if test_of(known, elder, younger) is some(cross) { found.push(cross) }
+  if test_of(known, younger, elder) is some(cross) { found.push(cross) }
+  found
+}
+
+// Gives none unless these two make a test cross for all of these genes.
+pub fn test_cross_for(known: Deductions, a: Int, b: Int, genes: GeneSet) -> TestCross? {
+  test_crosses(known, a, b).first_where(cross => cross.covers(genes))
 }
 
 // A brood is read the same way, whichever of its parents was picked first.
 pub proof fn picking_order_is_ignored(known: Deductions, a: Int, b: Int) {
-  claim test_cross(known, a, b) == test_cross(known, b, a)
+  claim test_crosses(known, a, b) == test_crosses(known, b, a)
 }
 
 fn test_of(known: Deductions, hybrid: Int, tester: Int) -> TestCross? {
@@ -98,22 +108,26 @@ pub fn linkages(notebook: Notebook, known: Deductions) -> List<Linkage> {
     0 <= linkage.parted <= linkage.counted <= notebook.crosses.sum(cross => cross.seen.size)
   }
 
-  var all = all_sets.filter(set => set.count() == 2).map(pair => Linkage { pair })
+  all_sets.filter(set => set.count() == 2).map(pair => linkage_of(pair, notebook, known))
+}
+
+fn linkage_of(pair: GeneSet, notebook: Notebook, known: Deductions) -> Linkage {
+  claim result.pair == pair
+  claim result.counted == notebook.crosses.sum(cross => counts_in(cross, known, pair).1)
+  claim result.parted == notebook.crosses.sum(cross => counts_in(cross, known, pair).0)
+
+  var linkage = Linkage { pair }
   for cross in notebook.crosses {
-    reading = test_cross(known, cross.mother, cross.father) else continue
-    for edit linkage in all {
-      if not reading.covers(linkage.pair) { continue }
-      linkage.parted += cross.seen.count(gait => not reading.is_parental(gait, linkage.pair))
-      linkage.counted += cross.seen.size
-    }
+    reading = test_cross_for(known, cross.mother, cross.father, pair) else continue
+    linkage.parted += cross.seen.count(gait => not reading.is_parental(gait, pair))
+    linkage.counted += cross.seen.size
   }
 
-  all
+  linkage
 }
 
 // How many of a brood show this pair parted, and how many could have.
 spec fn counts_in(cross: Cross, known: Deductions, pair: GeneSet) -> (Int, Int) {
-  trial = test_cross(known, cross.mother, cross.father) else return (0, 0)
-  if not trial.covers(pair) { return (0, 0) }
+  trial = test_cross_for(known, cross.mother, cross.father, pair) else return (0, 0)
   (cross.seen.count(gait => not trial.is_parental(gait, pair)), cross.seen.size)
 }

@@ -13,9 +13,10 @@ expect Linkage { pair: set("hop bow") }.percent() is none
 
 test "a test cross covers the hybrid's genes in which its mate is recessive" {
   known = deduce(notebook_with([]))
-  expect test_cross(known, 4, 2)?.genes == all_genes and test_cross(known, 2, 4)?.hybrid == 4
-  expect test_cross(known, 4, 3)?.genes == set("shuffle swivel bow")
-  expect test_cross(known, 4, 1) is none and test_cross(known, 0, 2) is none
+  expect test_crosses(known, 4, 2).map(it => it.genes) == [all_genes]
+  expect test_crosses(known, 2, 4).map(it => it.hybrid) == [4]
+  expect test_crosses(known, 4, 3).map(it => it.genes) == [set("shuffle swivel bow")]
+  expect test_crosses(known, 4, 1).is_empty() and test_crosses(known, 0, 2).is_empty()
 }
 
 test "crossovers are counted against the forms that the hybrid was given together" {
@@ -32,7 +33,7 @@ test "a gene that the mate hides isn't counted" {
 
 test "the rarest combinations betray the middle gene, unless they tie" {
   notebook = notebook_with(textbook_brood)
-  cross = test_cross(deduce(notebook), 4, 2) else panic("it's a test cross")
+  cross = test_cross_for(deduce(notebook), 4, 2, all_genes) else panic("it's a test cross")
   seen = notebook.crosses[1].seen
   expect cross.middle_gene(seen, set("bow hop swivel")) == Gene.hop
   expect cross.middle_gene(seen, set("hop swivel shuffle")) == Gene.swivel
@@ -43,5 +44,5 @@ test "the rarest combinations betray the middle gene, unless they tie" {
 test "a hybrid makes no test cross if it isn't known which forms it was given together" {
   var known = deduce(notebook_with([]))
   known.genomes[4].push(Genome { maternal: all_genes, paternal: no_genes })
-  expect known.hybrid_genes(4) == all_genes and test_cross(known, 4, 2) is none
+  expect known.hybrid_genes(4) == all_genes and test_crosses(known, 4, 2).is_empty()
 }

@@ -1,7 +1,7 @@
 // What the adviser would do with the next brood, going by the notebook.
 import ./deduction { Deductions, deduce }
 import ./genes { Gait, GeneSet, all_genes }
-import ./linkage { Linkage, TestCross, linkages, test_cross }
+import ./linkage { Linkage, TestCross, linkages, test_crosses }
 import ./notebook { Breeder, Notebook }
 import ./tally { tally }
 
@@ -12,7 +12,7 @@ pub fn plan(notebook: Notebook) -> Plan {
   known = deduce(widened)
   pairs = linkages(notebook, known)
   uncounted = pairs.filter(it => it.counted == 0).map(it => it.pair)
-  crosses = test_crosses(known).filter(cross => {
+  crosses = possible_test_crosses(known).filter(cross => {
     uncounted.is_empty() or uncounted.any(pair => cross.covers(pair))
   })
 
@@ -38,12 +38,10 @@ fn with_one_from_each_pen(notebook: Notebook) -> Notebook {
 }
 
 // Those between the earliest creatures come first, so a tie goes to the ones already kept.
-fn test_crosses(known: Deductions) -> List<TestCross> {
+fn possible_test_crosses(known: Deductions) -> List<TestCross> {
   var found = List<TestCross>()
   for later in 0..known.genomes.size {
-    for earlier in 0..later {
-      if test_cross(known, later, earlier) is some(cross) { found.push(cross) }
-    }
+    for earlier in 0..later { found.extend(test_crosses(known, earlier, later)) }
   }
 
   found

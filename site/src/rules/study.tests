@@ -1,7 +1,7 @@
 import ./adviser { rate }
 import ./gene_map { is_same_order }
 import ./genes { GeneSet }
-import ./linkage { Linkage, linkages, test_cross }
+import ./linkage { Linkage, linkages, test_cross_for }
 import ./plan { plan }
 import ./tally { tally }
 
@@ -140,8 +140,8 @@ fn expect_true_arcs(study: Study) {
     [a, b] = linkage.pair.list() else panic("an arc joins two genes")
     var parted = 0, counted = 0
     for Mating { mother, father, brood } in study.matings {
-      trial = test_cross(known, mother, father) else continue
-      if not (trial.genes.has(a) and trial.genes.has(b)) { continue }
+      trial = test_cross_for(known, mother, father, linkage.pair) else continue
+      expect trial.genes.has(a) and trial.genes.has(b)
       given = study.stock[trial.hybrid].genome.maternal
       for child in brood.young[..brood.sorted] {
         passed = if trial.hybrid == mother { child.maternal } else { child.paternal }

@@ -1,5 +1,7 @@
 import test_tabs { BrowserTab, css }
-import ../player { breed_hybrid, open_study, run_test_crosses, start_first_parade }
+import ../player {
+  breed_hybrid, breed_two_hybrids, open_study, run_test_crosses, start_first_parade,
+}
 
 with test_tabs
 
@@ -33,6 +35,14 @@ test "the adviser says how good a mate is for a hybrid" {
   tab.click("Clement")
   expect headline(tab) == "A test cross for 3 of the 4 genes."
   expect tab.has_text(css(".hint"), "Clement is recessive in hop, swivel and bow,")
+}
+
+test "the adviser says when two hybrids would test each other" {
+  tab = breed_two_hybrids()
+  for name in ["Horace", "Gladys"] { tab.click(name) }
+  expect headline(tab) == "Two test crosses in one brood."
+  expect tab.has_text(css(".hint"), "Horace is recessive in hop and shuffle,")
+  expect tab.has_text(css(".hint"), "Gladys is recessive in swivel and bow,")
 }
 
 test "the adviser suggests no cross once the broods are spent" {

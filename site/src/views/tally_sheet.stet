@@ -5,7 +5,7 @@ import widgets/tabs
 import ../game
 import ../readings { reading_of }
 import ../rules/genes { Gait, Gene, GeneSet, all_genes }
-import ../rules/linkage { test_cross }
+import ../rules/linkage { test_cross_for }
 import ../rules/notebook { Cross }
 import ../rules/tally { sheet_rows }
 import ../words { name_of }
@@ -79,7 +79,7 @@ pub Row is fields.Fields
 view Counts(cross: Cross, genes: GeneSet) {
   live rows = sheet_rows(cross.seen, genes).map(pen => Row { gait: pen.gait, count: pen.count })
   live largest = max(1, @rows.map(row => row.count).max() else 0)
-  live trial = test_cross(game.known, cross.mother, cross.father)
+  live trial = test_cross_for(game.known, cross.mother, cross.father, genes)
   live columns = [
     data_table.column("walk", "Walk", has_data: false),
     data_table.column("count", "Count"),
@@ -93,8 +93,7 @@ view Counts(cross: Cross, genes: GeneSet) {
         "walk" => <Chips gait={row.gait} genes={genes}/>
         "count" => <strong>"{row.count}"</strong>
         else => {
-          is_mixed =
-            @trial is some(trial) and trial.covers(genes) and not trial.is_parental(row.gait, genes)
+          is_mixed = @trial is some(trial) and not trial.is_parental(row.gait, genes)
           <Share count={row.count} largest={@largest} total={cross.seen.size} is_mixed={is_mixed}/>
         }
       }
