@@ -41,6 +41,27 @@ test "a hand-in that was begun before another tab started over doesn't end the n
   expect second.is_disabled("Hand in") and second.count(css("#results")) == 0
 }
 
+test "a hand-in doesn't end another tab's new study, even if that has an answer ready" {
+  first = open_study()
+  player.name_dominant(first, "hops, strides, faces front, bows")
+  first.click("Hand in")
+  second = open_tab("/")
+  second.click("New study")
+  second.click("Begin")
+  player.name_dominant(second, "hops, strides, faces front, bows")
+  first.click("Hand it in")
+  expect second.count(css("#results")) == 0 and second.is_enabled("Hand in")
+}
+
+test "a hand-in doesn't land in another tab's parade" {
+  first = breed_hybrid()
+  player.name_dominant(first, "hops, strides, faces front, bows")
+  first.click("Hand in")
+  player.cross(open_tab("/"), "Gladys", "Agatha")
+  first.click("Hand it in")
+  expect first.count(css("#results")) == 0 and first.has_text(css(".obstacle"), "finish sorting")
+}
+
 test "a hand-in that lands in another tab's parade is judged by the offspring that were sorted" {
   first = breed_hybrid()
   player.name_dominant(first, "hops, strides, faces front, bows")
