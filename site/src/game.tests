@@ -1,4 +1,4 @@
-import test_tabs { css, open_tab, wait }
+import test_tabs { BrowserTab, css, open_tab, wait }
 import ./player { breed_hybrid, open_study, run_test_crosses }
 
 with test_tabs
@@ -60,6 +60,42 @@ test "a hand-in doesn't land in another tab's parade" {
   player.cross(open_tab("/"), "Gladys", "Agatha")
   first.click("Hand it in")
   expect first.count(css("#results")) == 0 and first.has_text(css(".obstacle"), "finish sorting")
+}
+
+type Move = keep | rate | cross | rename | reorder | respace | other_number | other_level | restart
+
+fn make_move(tab: BrowserTab, move: Move) {
+  match move {
+    :keep => tab.click(css(".pen button"))
+    :rate => tab.click("Rate this order")
+    :cross => player.cross(tab, "Gladys", "Agatha")
+    :rename => tab.click("stands tall is dominant")
+    :reorder => player.move_gene(tab, "Bow", "left")
+    :respace => tab.type("Gap from hop to shuffle", "30")
+    :other_number | :other_level | :restart => {
+      tab.click("New study")
+      if move == :other_level { tab.click("Field trip") }
+      tab.type("Study number", if move == :other_number { "2" } else { "1" })
+      tab.click("Begin")
+      player.name_dominant(tab, "hops, strides, faces front, bows")
+      player.cross(tab, "Basil", "Enid")
+    }
+  }
+
+  if tab.is_visible("Sort the rest for me") { tab.click("Sort the rest for me") }
+}
+
+// Whatever the other tab does, it leaves an answer that could be handed in.
+test "only the answer and the study that the student was asked about are handed in" {
+  set_time_limit(120s)
+  first = breed_hybrid()
+  player.name_dominant(first, "hops, strides, faces front, bows")
+  first.click("Hand in")
+  (second, move) = (open_tab("/"), each(Move.all))
+  make_move(second, move)
+  expect second.is_enabled("Hand in")
+  first.click("Hand it in")
+  expect (second.count(css("#results")) == 1) == (move is :keep | :rate)
 }
 
 test "a hand-in that lands in another tab's parade is judged by the offspring that were sorted" {

@@ -69,6 +69,12 @@ pub type Study {
     }
   }
   claim every method except [hand_in] { @answer == old @answer }
+  // The truth never comes out while some offspring have yet to be sorted.
+  claim every method {
+    if @answer != old @answer {
+      every mating in @matings { mating.brood.sorted == brood_size }
+    }
+  }
   // Once the truth is out, the answer stands and nothing more is bred.
   claim every method {
     if old @answer is not none {
