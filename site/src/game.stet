@@ -7,6 +7,8 @@ import ./rules/draft { Draft }
 import ./rules/gene_map { Gap, Order }
 import ./rules/genes { Gait, Gene }
 import ./rules/level { Level }
+import ./rules/notebook { Cross }
+import ./rules/species { Species }
 import ./rules/study { Study, StudyNumber, last_number }
 import ./rules/tally { tally }
 import ./words { name_of }
@@ -111,8 +113,23 @@ pub fn set_gap(index: Int, gap: Gap) { @progress.change(it => it.draft.map.gaps[
 
 pub fn put_forward() { @progress.change(it => it.draft.put_forward()) }
 
-pub fn hand_in() {
+// An answer, with the puzzle and the broods that it's for.
+pub type Entry { level: Level, number: StudyNumber, crosses: List<Cross>, answer: Species }
+
+fn Progress.entry(self) -> Entry? {
+  Entry {
+    level: @study.level,
+    number: @study.number,
+    crosses: @study.notebook().crosses,
+    answer: try @draft.answer(),
+  }
+}
+
+pub live entry = @progress.value.entry()
+
+// This does nothing if another tab has changed the entry since the student was asked about it.
+pub fn hand_in(confirmed: Entry) {
   @progress.change(it => {
-    if it.draft.answer() is some(answer) { it.study.hand_in(answer) }
+    if it.entry() == confirmed { it.study.hand_in(confirmed.answer) }
   })
 }

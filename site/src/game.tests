@@ -1,5 +1,7 @@
+import json
 import test_tabs { BrowserTab, css, open_tab, wait }
 import ./player { breed_hybrid, open_study, run_test_crosses }
+import ./rules/genes { no_genes }
 
 with test_tabs
 
@@ -51,6 +53,7 @@ test "a hand-in doesn't end another tab's new study, even if that has an answer 
   player.name_dominant(second, "hops, strides, faces front, bows")
   first.click("Hand it in")
   expect second.count(css("#results")) == 0 and second.is_enabled("Hand in")
+  expect first.is_visible("Nothing was handed in, because your study has changed in another tab.")
 }
 
 test "a hand-in doesn't land in another tab's parade" {
@@ -98,14 +101,15 @@ test "only the answer and the study that the student was asked about are handed 
   expect (second.count(css("#results")) == 1) == (move is :keep | :rate)
 }
 
-test "a hand-in that lands in another tab's parade is judged by the offspring that were sorted" {
-  first = breed_hybrid()
-  player.name_dominant(first, "hops, strides, faces front, bows")
-  first.click("Hand in")
-  player.cross(open_tab("/"), "Gladys", "Agatha")
-  first.click("Hand it in")
-  first.reload()
-  expect first.has_text(
+// Earlier versions could save such a study.
+test "a save that was handed in during a parade is judged by the offspring that were sorted" {
+  tab = breed_hybrid()
+  for target in ["Agatha", "Cross Gladys × Agatha"] { tab.click(target) }
+  saved = tab.stored(:local, "progress") else panic("nothing was saved")
+  answer = json.encode(Species { dominant: no_genes, map: Draft {}.map })
+  tab.store(:local, "progress", saved.replace(`"matings":`, "\"answer\":{answer},\"matings\":"))
+  tab.reload()
+  expect tab.has_text(
     css(".hindsight"),
     "the 50 offspring that you sorted, I'd have rated your order at 8%, and the true one at 8%.",
   )

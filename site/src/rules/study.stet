@@ -242,11 +242,15 @@ pub fn Study.keep(edit self, brood: Int, gait: Gait) -> Bool {
   false
 }
 
-// Only the first answer counts, since the truth is shown after it.
+// Only the first answer counts, since the truth is shown after it. None is taken during a parade.
 pub fn Study.hand_in(edit self, answer: Species) {
-  claim identical(self, Study { ..old self, answer: old @answer else answer })
+  claim if old @queue().is_empty() {
+    identical(self, Study { ..old self, answer: old @answer else answer })
+  } else {
+    identical(self, old self)
+  }
 
-  if @answer is none { @answer = answer }
+  if @answer is none and @matings.all(it => it.brood.waiting() == 0) { @answer = answer }
 }
 
 pub data Outcome { answer: Species, truth: Species, genomes: List<Genome> }

@@ -1,6 +1,7 @@
 // The button that ends a study.
 import icons { Icon }
 import widgets/dialog
+import widgets/toasts
 import ../game
 import ../words { gene_names }
 
@@ -15,6 +16,7 @@ live obstacle: Text? = if game.draft.answer() is none {
 action hand_in() {
   skip if running
 
+  entry = game.entry else return
   left = game.broods_left
   reminder = if left > 0 { " You still have {left.with_noun("brood", "broods")}." } else { "" }
   detail = "You'll see the truth, and this study will be over.{reminder}"
@@ -24,10 +26,12 @@ action hand_in() {
     accept: "Hand it in",
     decline: "Not yet",
   ) {
-    game.hand_in()
+    game.hand_in(entry)
+    if not game.is_over {
+      toasts.show("Nothing was handed in, because your study has changed in another tab.")
+      return
+    }
 
-    // Another tab may have started a new study while the question was open.
-    if not game.is_over { return }
     Window.focus("results")
     Window.scroll_to("top")
   }
