@@ -66,6 +66,26 @@ pub fn Deductions.breeds_true(self, id: Int) -> Bool {
   @genomes[id].all(genome => genome.hybrid_genes() == no_genes)
 }
 
+pub type Breeding = purebred | possible_hybrid | hybrid(gene_count: Int)
+
+pub fn Deductions.breeding(self, id: Int) -> Breeding {
+  // It's true of the creature, whichever of its possible genomes it has.
+  claim every genome in @genomes[id] {
+    match result {
+      :purebred => genome.maternal == genome.paternal
+      :possible_hybrid => true
+      :hybrid(count) => genome.hybrid_genes().count() == count
+    }
+  }
+
+  // It's only vague where the genome is in doubt.
+  claim if @genomes[id].size == 1 { result is :purebred | :hybrid(_) }
+
+  sure = @hybrid_genes(id).count()
+  if sure > 0 { return :hybrid(sure) }
+  if @breeds_true(id) { :purebred } else { :possible_hybrid }
+}
+
 // The genes in which a walk is known to show the recessive form.
 pub fn Deductions.recessive_genes(self, gait: Gait) -> GeneSet {
   gait.differences(@dominant).within(@settled)

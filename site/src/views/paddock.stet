@@ -41,13 +41,10 @@ view Candidate(breeder: Breeder) {
 
 fn origin(breeder: Breeder) -> Text {
   brood = breeder.brood else return "Purebred founder"
-  hybrid_count = game.known.hybrid_genes(breeder.id).count()
-  kind = if hybrid_count > 0 {
-    "{hybrid_count}-gene hybrid"
-  } else if game.known.breeds_true(breeder.id) {
-    "Purebred"
-  } else {
-    "Possible hybrid"
+  kind = match game.known.breeding(breeder.id) {
+    :purebred => "Purebred"
+    :possible_hybrid => "Possible hybrid"
+    :hybrid(count) => "{count}-gene hybrid"
   }
 
   "{kind}, brood {brood + 1}"
