@@ -66,7 +66,7 @@ pub fn Deductions.breeds_true(self, id: Int) -> Bool {
   @genomes[id].all(genome => genome.hybrid_genes() == no_genes)
 }
 
-pub type Breeding = purebred | possible_hybrid | hybrid(gene_count: Int)
+pub type Breeding = purebred | possible_hybrid | hybrid_for_at_least(Int) | hybrid(Int)
 
 pub fn Deductions.breeding(self, id: Int) -> Breeding {
   // It's true of the creature, whichever of its possible genomes it has.
@@ -74,6 +74,7 @@ pub fn Deductions.breeding(self, id: Int) -> Breeding {
     match result {
       :purebred => genome.maternal == genome.paternal
       :possible_hybrid => true
+      :hybrid_for_at_least(count) => genome.hybrid_genes().count() >= count
       :hybrid(count) => genome.hybrid_genes().count() == count
     }
   }
@@ -81,9 +82,10 @@ pub fn Deductions.breeding(self, id: Int) -> Breeding {
   // It's only vague where the genome is in doubt.
   claim if @genomes[id].size == 1 { result is :purebred | :hybrid(_) }
 
+  if @breeds_true(id) { return :purebred }
   sure = @hybrid_genes(id).count()
-  if sure > 0 { return :hybrid(sure) }
-  if @breeds_true(id) { :purebred } else { :possible_hybrid }
+  if @genomes[id].all(genome => genome.hybrid_genes().count() == sure) { return :hybrid(sure) }
+  if sure > 0 { :hybrid_for_at_least(sure) } else { :possible_hybrid }
 }
 
 // The genes in which a walk is known to show the recessive form.

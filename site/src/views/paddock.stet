@@ -44,6 +44,7 @@ fn origin(breeder: Breeder) -> Text {
   kind = match game.known.breeding(breeder.id) {
     :purebred => "Purebred"
     :possible_hybrid => "Possible hybrid"
+    :hybrid_for_at_least(count) => "{count}+ gene hybrid"
     :hybrid(count) => "{count}-gene hybrid"
   }
 
