@@ -45,6 +45,25 @@ test "the adviser says when two hybrids would test each other" {
   expect tab.has_text(css(".hint"), "Gladys is recessive in swivel and bow,")
 }
 
+test "the adviser doesn't ask for a hybrid that there'd be no brood left to test" {
+  set_time_limit(120s)
+  tab = open_study()
+  for target in ["New study", "Field trip"] { tab.click(target) }
+  tab.type("Study number", "9")
+  tab.click("Begin")
+  for (founder, hybrid, broods) in [("Clement", "Gladys", 2), ("Enid", "Horace", 1)] {
+    player.cross(tab, "Agatha", founder)
+    for target in ["Sort the rest for me", css(".pen button"), hybrid] { tab.click(target) }
+    for _ in 0..broods {
+      player.cross(tab, hybrid, "Agatha")
+      tab.click("Sort the rest for me")
+    }
+  }
+
+  expect tab.is_visible("1 brood left")
+  expect headline(tab) == "Rare walks take big numbers. I'd cross Horace × Agatha next."
+}
+
 test "the adviser suggests no cross once the broods are spent" {
   expect headline(run_test_crosses(4)) == "That was your last brood."
 }
