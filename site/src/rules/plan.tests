@@ -1,10 +1,11 @@
+import random
 import ./adviser { rate }
 import ./gene_map { Gap, GeneMap }
 import ./genes { all_genes }
 import ./helpers { notebook_with, set }
 import ./level { Level }
 import ./species { Species }
-import ./study { Study }
+import ./study { Study, last_number }
 import ./verdict { Verdict, mark }
 
 test "the plan is to breed a hybrid, keep it, and cross it with the most recessive mate" {
@@ -36,20 +37,21 @@ fn best_answer(notebook: Notebook) -> Species {
   Species { dominant: known.dominant, map: GeneMap { order, gaps } }
 }
 
-fn follow_the_plan(take study: Study) -> Verdict {
-  while study.broods_left() > 0 {
-    match plan(study.notebook()) {
-      :breed_hybrid(genes) => {
-        (mother, father) = most_unlike_founders(study.notebook(), genes)
-        study.cross(mother, father)
-      }
-      :keep(brood, gait) => _ = study.keep(brood, gait)
-      :run(cross) => study.cross(cross.hybrid, cross.tester)
+fn take_advice(edit study: Study) {
+  match plan(study.notebook()) {
+    :breed_hybrid(genes) => {
+      (mother, father) = most_unlike_founders(study.notebook(), genes)
+      study.cross(mother, father)
     }
-
-    study.sort_rest()
+    :keep(brood, gait) => _ = study.keep(brood, gait)
+    :run(cross) => study.cross(cross.hybrid, cross.tester)
   }
 
+  study.sort_rest()
+}
+
+fn follow_the_plan(take study: Study) -> Verdict {
+  while study.broods_left() > 0 { take_advice(edit study) }
   study.hand_in(best_answer(study.notebook()))
   outcome = study.outcome() else panic("it was handed in")
   mark(outcome.answer, outcome.truth)
@@ -62,4 +64,31 @@ test "each level has enough broods for a student who follows the plan" {
   expect verdicts.all(it => it.has_dominance())
   expect verdicts.count(it => it.has_order) >= 47
   expect verdicts.count(it => it.has_spacing) >= 40
+}
+
+// How many dominant forms are known, and how many offspring the arcs have counted.
+fn findings(notebook: Notebook) -> (Int, Int) {
+  known = deduce(notebook)
+  (known.settled.count(), linkages(notebook, known).sum(it => it.counted))
+}
+
+test "a last brood that's spent as advised shows something new" (seed: u32, level: Level) {
+  set_time_limit(120s)
+  var rng = random.new(seed)
+  var study = Study(level, 1 + rng.below(last_number))
+  while study.broods_left() > 1 {
+    if rng.below(3) > 0 {
+      take_advice(edit study)
+    } else if study.notebook().crosses.last() is some(latest) and rng.below(2) == 0 {
+      study.cross(latest.mother, latest.father)
+    } else {
+      study.cross(rng.below(6), rng.below(6))
+    }
+
+    study.sort_rest()
+  }
+
+  before = findings(study.notebook())
+  while study.broods_left() > 0 { take_advice(edit study) }
+  expect findings(study.notebook()) > before
 }
