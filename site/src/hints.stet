@@ -13,8 +13,8 @@ pub const out_of_broods = Hint {
   detail: "Study the tally below, name the dominant forms, and draw your map.",
 }
 
-pub fn next_step(notebook: Notebook) -> Hint {
-  match plan(notebook) {
+pub fn next_step(notebook: Notebook, broods_left: Int) -> Hint {
+  match plan(notebook, broods_left) {
     :breed_hybrid(_) if notebook.crosses.is_empty() => Hint {
       headline: "Pick two creatures whose walks are as different as you can find.",
       detail: "Their young get one copy of each gene from each parent. Where the copies disagree,"
@@ -30,6 +30,15 @@ pub fn next_step(notebook: Notebook) -> Hint {
       detail: "One that {describe(gait)} would make a useful parent.",
     }
     :run(cross) => suggest(cross, notebook)
+    :wrap_up(unsettled) => Hint {
+      headline: "One brood is too few to breed a new hybrid and test it.",
+      detail: if unsettled == no_genes {
+        "Name the dominant forms, and draw the best map that you can."
+      } else {
+        "It can still show what's dominant, if you cross two founders that differ in"
+          + " {gene_names(unsettled)}."
+      },
+    }
   }
 }
 

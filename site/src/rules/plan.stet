@@ -5,19 +5,32 @@ import ./linkage { Linkage, TestCross, linkages, test_crosses }
 import ./notebook { Breeder, Notebook }
 import ./tally { tally }
 
-pub type Plan = breed_hybrid(genes: GeneSet) | keep(brood: Int, gait: Gait) | run(TestCross)
+pub type Plan =
+  | breed_hybrid(genes: GeneSet)
+  | keep(brood: Int, gait: Gait)
+  | run(TestCross)
+  // It's too late for a new hybrid, but a brood could show these genes' dominant forms, if any.
+  | wrap_up(unsettled: GeneSet)
 
-pub fn plan(notebook: Notebook) -> Plan {
+pub fn plan(notebook: Notebook, broods_left: Int) -> Plan {
+  // A hybrid is only worth breeding if there'll be a brood left with which to test it.
+  claim if result is :breed_hybrid(_) { broods_left >= 2 }
+
   widened = with_one_from_each_pen(notebook)
   known = deduce(widened)
   pairs = linkages(notebook, known)
   uncounted = pairs.filter(it => it.counted == 0).map(it => it.pair)
-  crosses = possible_test_crosses(known).filter(cross => {
-    uncounted.is_empty() or uncounted.any(pair => cross.covers(pair))
-  })
+  is_last_brood = broods_left < 2
 
-  best = crosses.min_by(cross => -worth(cross, pairs))
-    else return :breed_hybrid(if uncounted.size == pairs.size { all_genes } else { uncounted[0] })
+  // A pair is only counted again once there's nothing new that the broods could show.
+  allows_repeats = uncounted.is_empty() or (is_last_brood and known.settled == all_genes)
+  crosses = possible_test_crosses(known)
+    .filter(cross => { allows_repeats or uncounted.any(pair => cross.covers(pair)) })
+
+  best = crosses.min_by(cross => -worth(cross, pairs)) else {
+    if is_last_brood { return :wrap_up(known.settled.opposite()) }
+    return :breed_hybrid(if uncounted.size == pairs.size { all_genes } else { uncounted[0] })
+  }
 
   newest = widened.stock[max(best.hybrid, best.tester)]
   match newest.brood {

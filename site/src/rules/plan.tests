@@ -11,10 +11,10 @@ import ./verdict { Verdict, mark }
 test "the plan is to breed a hybrid, keep it, and cross it with the most recessive mate" {
   notebook = notebook_with([])
   founders = notebook.stock[..4]
-  expect plan(Notebook { stock: founders, crosses: [] }) == :breed_hybrid(all_genes)
-  expect plan(Notebook { stock: founders, crosses: notebook.crosses[..1] })
+  expect plan(Notebook { stock: founders, crosses: [] }, 5) == :breed_hybrid(all_genes)
+  expect plan(Notebook { stock: founders, crosses: notebook.crosses[..1] }, 4)
     == :keep(0, set("hop shuffle bow"))
-  expect plan(notebook) is :run(TestCross { hybrid: 4, tester: 2, .. })
+  expect plan(notebook, 3) is :run(TestCross { hybrid: 4, tester: 2, .. })
 }
 
 fn most_unlike_founders(notebook: Notebook, genes: GeneSet) -> (Int, Int) {
@@ -38,8 +38,8 @@ fn best_answer(notebook: Notebook) -> Species {
 }
 
 fn take_advice(edit study: Study) {
-  match plan(study.notebook()) {
-    :breed_hybrid(genes) => {
+  match plan(study.notebook(), study.broods_left()) {
+    :breed_hybrid(genes) | :wrap_up(genes) => {
       (mother, father) = most_unlike_founders(study.notebook(), genes)
       study.cross(mother, father)
     }

@@ -193,10 +193,11 @@ test "the arcs count every brood that shows a pair's crossovers" (seed: u32, lev
 
 fn expect_workable_plan(take study: Study) {
   if not study.can_cross(0, 1) { return }
-  match plan(study.notebook()) {
+  match plan(study.notebook(), study.broods_left()) {
     :breed_hybrid(genes) => expect genes.count() >= 2
     :keep(brood, gait) => expect study.keep(brood, gait)
     :run(cross) => expect study.can_cross(cross.hybrid, cross.tester)
+    :wrap_up(_) => expect study.broods_left() == 1
   }
 }
 

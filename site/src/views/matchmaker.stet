@@ -12,7 +12,7 @@ fn start_parade() {
 
 pub view Matchmaker() {
   live has_broods = game.broods_left > 0
-  live next_step = hints.next_step(game.notebook)
+  live next_step = hints.next_step(game.notebook, game.broods_left)
   live hint = match game.parents {
     _ if not @has_broods => hints.out_of_broods
     [mother, father] => hints.forecast(game.notebook, game.known, mother, father)

@@ -64,6 +64,18 @@ test "the adviser doesn't ask for a hybrid that there'd be no brood left to test
   expect headline(tab) == "Rare walks take big numbers. I'd cross Horace × Agatha next."
 }
 
+test "with no hybrid to test, the last brood is for the dominant forms that are still unknown" {
+  set_time_limit(120s)
+  tab = open_study()
+  for _ in 0..4 {
+    player.cross(tab, "Agatha", "Clement")
+    tab.click("Sort the rest for me")
+  }
+
+  expect headline(tab) == "One brood is too few to breed a new hybrid and test it."
+  expect tab.has_text(css(".hint"), "two founders that differ in hop, swivel and bow.")
+}
+
 test "the adviser suggests no cross once the broods are spent" {
   expect headline(run_test_crosses(4)) == "That was your last brood."
 }
