@@ -12,7 +12,10 @@ pub proof fn adviser_keeps_secrets(a: Study, b: Study, mother: Int, father: Int,
 
   spec ours = a.notebook()
   spec theirs = b.notebook()
-  claim every broods_left: Int { next_step(ours, broods_left) == next_step(theirs, broods_left) }
+  claim every broods_left: Int {
+    next_step(ours, broods_left) == next_step(theirs, broods_left)
+  }
+
   claim if 0 <= mother < ours.stock.size and 0 <= father < ours.stock.size {
     forecast(ours, deduce(ours), mother, father) == forecast(theirs, deduce(theirs), mother, father)
   }

@@ -5,6 +5,7 @@ import test_tabs { BrowserTab, css, open_tab }
 import ./rules/brood { brood_size }
 import ./rules/draft { Draft }
 import ./rules/gene_map { GeneMap, distinct_orders }
+import ./rules/genes { Gene }
 import ./rules/heredity { Genome, conceive }
 import ./rules/level { Level }
 import ./rules/species { Species }
@@ -91,6 +92,23 @@ test "between parades, no hint or forecast tells of the true map" {
   (ours, theirs) = (open(study, "ours"), open(twin_of(study), "theirs"))
   expect ours.has_text(css(".hint"), "Rare walks") and ours.screen() == theirs.screen()
   for target in ["Gladys", "Agatha", "Basil", "Keep one that hops, shuffles, swivels and bows"] {
+    for tab in [ours, theirs] { tab.click(target) }
+    expect ours.screen() == theirs.screen()
+  }
+}
+
+// Agatha and Clement differ only in shuffle, so their brood says nothing of the other three genes.
+test "nothing tells of a dominant form that no brood has shown" {
+  set_time_limit(120s)
+  var study = Study(:practical, 1)
+  study.cross(0, 2)
+  study.sort_rest()
+  var save = json.decode<SavedStudy>(json.encode(study))
+  save.species.dominant = save.species.dominant.toggled(each(Gene.hop, Gene.swivel, Gene.bow))
+
+  (ours, theirs) = (open(study, "ours"), open(json.decode<Study>(json.encode(save)), "theirs"))
+  expect ours.is_visible("4 broods left") and ours.screen() == theirs.screen()
+  for target in [css(".pen button"), "Enid", "Gladys", "Dotty", "hops is dominant"] {
     for tab in [ours, theirs] { tab.click(target) }
     expect ours.screen() == theirs.screen()
   }
