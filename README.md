@@ -37,6 +37,16 @@ There are three levels, whose founders call for different plans. A level and a n
 
 **Checked as the page runs.** A save is tested against Study's and Brood's claims whenever it's read. One whose family history couldn't have happened gives way to a fresh study. It isn't compared with the puzzle that its number deals, so a consistent forgery is accepted.
 
+## Testing a map against the counts
+
+- **The worksheet** is for a cross and two to four ticked genes that it tests. Where both parents are tested, it follows the one that's tested for those genes. It uses the drawn map, or the one that was handed in. The choice of Walks or Worksheet lasts from brood to brood, until a new study or a reload.
+- **A class** is a walk and its opposite. Classes run from the fewest crossovers to the most, and then from left to right. Each sorted offspring of the cross is in exactly one, and both the observed and the expected numbers add up to those offspring.
+- **An expected number** takes the gaps to cross over independently, so two crossovers across an unticked gene cancel. It's worked out exactly, and shown to one decimal with a half rounded up. The total is added up before rounding.
+- **A gap's range** is the 95% Wilson score interval of its arc's count, with each end rounded to the nearest percent. The gap fits (ends included), or is too narrow or too wide. With nothing counted, it's not measured. The words give the whole range, and the drawing ends in an arrow where the range runs past the slider.
+- **The middle gene** comes with a caution, and both counts, just when its lone swaps are 1 to 3 fewer than the next rarest.
+- **The results** list the gaps when the order is right, and mark each that's out by more than 7. It was "not measured" if nothing was counted. "Chance misled you" if it fitted its range and the arc is itself more than 7 from the truth. Otherwise it "strayed from your counts".
+- Reversing the map changes no class's numbers, no range, no verdict and no reason. Until the answer is in, all of this goes only by what you've seen and drawn.
+
 ## The genetics
 
 - Founders are purebred, any two creatures can breed, and crossovers happen in both parents.
