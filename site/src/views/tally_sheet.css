@@ -11,18 +11,8 @@ dt, dd { margin: 0 }
 .counts :global(th:nth-child(2)) { width: 72px }
 .counts :global(th:nth-child(3)) { width: 32% }
 
-.share {
-  position: relative;
-  isolation: isolate;
-  display: flex;
-  flex-wrap: wrap;
-  align-items: center;
-  justify-content: space-between;
-  padding: 1px 6px;
-  font-size: 13px;
-}
-
-.bar { position: absolute; inset: 0 auto 0 0; z-index: -1; border-radius: 4px; background: var(--grass); transition: width 0.3s }
+.share { display: grid; grid-template-columns: 1fr auto; align-items: baseline; font-size: 13px; line-height: 1.3 }
+.bar { grid-column: 1 / -1; height: 7px; border-radius: 4px; background: var(--grass); transition: width 0.3s }
 .mixed .bar { background: var(--gold) }
 small { color: var(--muted-foreground); font-size: 12px }
 
@@ -30,6 +20,6 @@ small { color: var(--muted-foreground); font-size: 12px }
   .lens { gap: 0 10px; font-size: 13px }
   .lens label { gap: 4px; font-size: inherit }
   .counts :global(td:is(:first-child, :last-child)) { padding-inline: 0; --chip-size: 11px }
-  .share { padding-right: 0; font-size: 12px }
+  .share { font-size: 12px }
   small { font-size: 11px }
 }

@@ -103,8 +103,10 @@ view Counts(cross: Cross, genes: GeneSet) {
 
 view Share(count: Int, largest: Int, total: Int, is_mixed: Bool) {
   <div class="share" class.mixed={is_mixed}>
-    <span class="bar" style.width="{100 * count / largest}%"></span>
-    if total > 0 { "{(100.0 * F64(count) / F64(total)).to_fixed(1)}% " }
+    if total > 0 {
+      <span class="percent">"{(100.0 * F64(count) / F64(total)).to_fixed(1)}% "</span>
+    }
     if is_mixed { <small>"crossover"</small> }
+    <span class="bar" style.width="{100 * count / largest}%"></span>
   </div>
 }

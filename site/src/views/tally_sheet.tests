@@ -85,3 +85,14 @@ test "a cross that tests both parents is read for both, whichever was picked fir
   expect reading(tab).starts_with("Crossovers parted swivel and bow in 21 of these 100,")
   expect tab.count(css(".share.mixed")) == 2
 }
+
+test "a percentage is clear of its bar, on a desk and on a phone" {
+  set_time_limit(120s)
+  tab = run_test_crosses(1)
+  for width in [1280, 390] {
+    tab.resize(width, 800)
+    digits = tab.bounding_box(css(".counts tr:first-child .percent"))
+    bar = tab.bounding_box(css(".counts tr:first-child .bar"))
+    expect bar.height > 0.0 and bar.y >= digits.y + digits.height
+  }
+}
