@@ -1,5 +1,4 @@
 // What the adviser says about a tally.
-import ./rules/brood { brood_size }
 import ./rules/deduction { Deductions }
 import ./rules/genes { GeneSet }
 import ./rules/linkage { Linkage, TestCross, test_cross_for, test_crosses }
@@ -36,7 +35,12 @@ fn trio_reading(cross: Cross, trial: TestCross, trio: GeneSet) -> Text {
   middle = trial.middle_gene(cross.seen, trio)
     else return "{lesson} So far there's a tie for rarest, which only more offspring can break."
 
-  caution = if cross.seen.size <= brood_size { " So few offspring can mislead, mind." } else { "" }
+  caution = if trial.close_call(cross.seen, trio) is some((fewest, next)) {
+    " It's only {fewest} against {next}, mind, and so small a lead can mislead."
+  } else {
+    ""
+  }
+
   "{lesson} Here {middle.name} is swapped alone least often, which puts it between"
     + " {gene_names(trio.toggled(middle))}.{caution}"
 }

@@ -76,6 +76,22 @@ fn rarest_of_three(counts: [(Gene, Int)]) -> Gene? {
   if fewest < next_fewest { rarest } else { none }
 }
 
+// Gives the two fewest counts of lone swaps, if the rarest leads by so little that it may be luck.
+pub fn TestCross.close_call(self, gaits: [Gait], trio: GeneSet) -> (Int, Int)? {
+  claim if trio.list() is [a, b, c] {
+    (x, y, z) =
+      (@lone_swaps(gaits, trio, a), @lone_swaps(gaits, trio, b), @lone_swaps(gaits, trio, c))
+    (fewest, most) = (min(x, min(y, z)), max(x, max(y, z)))
+    next = x + y + z - fewest - most
+    (result is not none) == (1 <= next - fewest <= 3)
+      and if result is some(counts) { counts.0 == fewest and counts.1 == next }
+  }
+
+  [fewest, next, _] =
+    trio.list().map(gene => @lone_swaps(gaits, trio, gene)).sorted() else return none
+  if 1 <= next - fewest <= 3 { (fewest, next) } else { none }
+}
+
 // How many offspring got this gene from one chromosome, and the rest of the trio from the other.
 fn TestCross.lone_swaps(self, gaits: [Gait], trio: GeneSet, gene: Gene) -> Int {
   gaits.count(gait => @is_parental(gait, trio.toggled(gene)) and not @is_parental(gait, trio))

@@ -41,6 +41,14 @@ test "the rarest combinations betray the middle gene, unless they tie" {
   expect cross.middle_gene(seen, all_genes) is none
 }
 
+test "a lead of one to three is a close call, and a tie or a longer lead isn't" {
+  lead = each(0..6)
+  notebook = notebook_with([("hop swivel bow", 20), ("swivel", 2 + lead), ("hop", 2)])
+  cross = test_cross_for(deduce(notebook), 4, 2, all_genes) else panic("it's a test cross")
+  expect cross.close_call(notebook.crosses[1].seen, set("bow hop swivel"))
+    == [none, some((2, 3)), some((2, 4)), some((2, 5)), none, none][lead]
+}
+
 test "a hybrid makes no test cross if it isn't known which forms it was given together" {
   var known = deduce(notebook_with([]))
   known.genomes[4].push(Genome { maternal: all_genes, paternal: no_genes })

@@ -1,5 +1,5 @@
 import test_tabs { BrowserTab, css }
-import ../player { breed_hybrid, breed_two_hybrids, run_test_crosses, start_first_parade }
+import ../player { breed_hybrid, breed_two_hybrids, open_314, run_test_crosses, start_first_parade }
 
 with test_tabs
 
@@ -35,6 +35,22 @@ test "counting by three genes finds the middle one, and by two their distance" {
 
   tab.click("Count by bow")
   expect tab.is_disabled("Count by hop")
+}
+
+test "the middle gene's caution goes by its lead, and not by the number of offspring" {
+  (broods, unticked, ending) = each(
+    (1, "bow", "Here hop is swapped alone least often, which puts it between shuffle and swivel."),
+    (
+      2,
+      "swivel",
+      "which puts it between hop and bow. It's only 4 against 7, mind, and so small a lead can mislead.",
+    ),
+    (3, "bow", "Here hop is swapped alone least often, which puts it between shuffle and swivel."),
+  )
+
+  tab = open_314(broods)
+  tab.click("Count by {unticked}")
+  expect reading(tab).ends_with(ending)
 }
 
 test "a gene that the mate hides gives no crossovers" {
