@@ -1,6 +1,9 @@
 // Steps that the page's tests share.
-import json
+import json { Json }
 import test_tabs { BrowserTab, css, open_tab }
+import ./rules/draft { Draft }
+import ./rules/gene_map { Gap, GeneMap, Order }
+import ./rules/genes { Gene }
 import ./rules/study { Study, StudyNumber }
 
 // Opens the first practical's study number 1. Hopping, shuffling, facing front and standing tall
@@ -72,6 +75,19 @@ pub fn move_gene(tab: BrowserTab, gene: Str, arrows: Str) {
   for key in "space {arrows} space".split(' ') { tab.press(key) }
 }
 
+// Draws a map such as "hop 5 bow 10 swivel 15 shuffle". It goes through the save, as another tab's
+// drawing would, since moving a tile needs Chromium, which is far slower.
+pub fn draw(tab: BrowserTab, map: Str) {
+  words = map.split(' ').list()
+  order = Order.of(words.filter_map(word => Gene.from_name(word))) else panic("that's no order")
+  gaps: List<Gap> = words.filter_map(word => Gap.of(try word.to_int()))
+  var save = json.decode<Save>(tab.stored(:local, "progress") else panic("nothing was saved"))
+  save.draft.map = GeneMap { order, gaps }
+  tab.store(:local, "progress", json.encode(save))
+}
+
+data Save is Json { study: Study, draft: Draft = Draft {} }
+
 pub fn name_dominant(tab: BrowserTab, forms: Str) {
   for form in forms.split_text(", ") { tab.click("{form} is dominant") }
 }
@@ -90,6 +106,16 @@ pub fn breed_two_hybrids() -> BrowserTab {
     tab.click("Sort the rest for me")
     tab.click(css(".pen button"))
     tab.click(hybrid)
+  }
+
+  tab
+}
+
+pub fn cross_two_hybrids() -> BrowserTab {
+  tab = breed_two_hybrids()
+  for _ in 0..2 {
+    cross(tab, "Gladys", "Horace")
+    tab.click("Sort the rest for me")
   }
 
   tab

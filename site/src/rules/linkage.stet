@@ -127,7 +127,7 @@ pub fn linkages(notebook: Notebook, known: Deductions) -> List<Linkage> {
   all_sets.filter(set => set.count() == 2).map(pair => linkage_of(pair, notebook, known))
 }
 
-fn linkage_of(pair: GeneSet, notebook: Notebook, known: Deductions) -> Linkage {
+pub fn linkage_of(pair: GeneSet, notebook: Notebook, known: Deductions) -> Linkage {
   claim result.pair == pair
   claim result.counted == notebook.crosses.sum(cross => counts_in(cross, known, pair).1)
   claim result.parted == notebook.crosses.sum(cross => counts_in(cross, known, pair).0)

@@ -10,8 +10,6 @@ h3 + p { margin-top: -8px }
 .tile { color: var(--gene); font-weight: 700 }
 
 .gaps { display: grid; grid-template-columns: repeat(3, minmax(0, 1fr)); gap: 14px; padding-inline: 12.5% }
-.gaps label { gap: 0; text-align: center }
-.gaps input { width: 100%; min-width: 0; margin: 0 }
 
 @media (max-width: 560px) {
   .dominance { grid-template-columns: 1fr 1fr }

@@ -1,10 +1,11 @@
 // Where the student names the dominant forms and draws the chromosome.
 import extra/sortable { Sortable }
 import ../game
-import ../rules/gene_map { Order, narrowest_gap, widest_gap }
+import ../rules/gene_map { Order }
 import ../rules/genes { Gene }
 import ../rules/linkage { linkages }
 import ./chromosome { Chromosome }
+import ./gap_slider { GapSlider }
 import ./hand_in { HandIn }
 import ./rivals { Rivals }
 
@@ -55,6 +56,7 @@ view Drawing() {
     "Drag the genes into order, from either end, and set the gaps between them. "
     if @pairs.any(it => it.counted > 0) {
       "Each arc says how often your test crosses parted two genes. Close neighbors part least."
+      " Under each slider, your adviser says whether the gap fits its count."
     }
   </p>
   <div>
@@ -71,20 +73,4 @@ view Drawing() {
       view row(gene) { <span class="tile gene-{gene.name}">{gene.title}</span> }
     </Sortable>
   </div>
-}
-
-view GapSlider(index: Int) {
-  live map = game.draft.map
-
-  <label>
-    <span><strong>"{@map.gaps[index]}"</strong> " units"</span>
-    <input
-      type="range"
-      aria-label="Gap from {@map.order[index].name} to {@map.order[index + 1].name}"
-      min={narrowest_gap}
-      max={widest_gap}
-      value={@map.gaps[index]}
-      on.input={game.set_gap(index, value)}
-    />
-  </label>
 }

@@ -20,6 +20,6 @@ small { color: var(--muted-foreground); font-size: 12px }
   .lens { gap: 0 10px; font-size: 13px }
   .lens label { gap: 4px; font-size: inherit }
   .counts :global(td:is(:first-child, :last-child)) { padding-inline: 0; --chip-size: 11px }
-  .share { font-size: 12px }
+  .share { padding-left: 6px; font-size: 12px }
   small { font-size: 11px }
 }

@@ -1,0 +1,86 @@
+// How far a count of crossovers can be trusted, and whether a drawn gap agrees with it.
+import ./deduction { Deductions }
+import ./gene_map { Gap, GeneMap }
+import ./genes { Gene, no_genes }
+import ./linkage { Linkage, linkage_of, linkages }
+import ./notebook { Notebook }
+
+// In percent, with both ends included.
+pub data Range { low: Int, high: Int }
+
+// The 95% Wilson score interval, with each end rounded to the nearest percent.
+pub fn likely_range(linkage: Linkage) -> Range? {
+  claim (result is none) == (linkage.counted == 0)
+
+  // A student who copies the arc is never told that they're wrong.
+  claim if result is some(range) and linkage.percent() is some(percent) {
+    range.low <= percent <= range.high
+  }
+
+  claim if result is some(range) and 0 <= linkage.parted <= linkage.counted {
+    0 <= range.low and range.high <= 100
+  }
+
+  // An end rounds to the next percent out just when the interval reaches halfway there.
+  percent = try linkage.percent()
+  var low = percent, high = percent
+  while low > 0 and is_likely(linkage, 2 * low - 1) { low -= 1 }
+  while high < 100 and is_likely(linkage, 2 * high + 1) { high += 1 }
+  Range { low, high }
+}
+
+// Whether the count is within 1.96 standard deviations of what a rate of this many half percents
+// would give. Both sides are squared and scaled up, so that they're whole numbers.
+fn is_likely(linkage: Linkage, halves: Int) -> Bool {
+  miss = 200 * linkage.parted - halves * linkage.counted
+  100 * 100 * miss * miss <= 196 * 196 * linkage.counted * halves * (200 - halves)
+}
+
+pub table Fit | words: Str {
+  unmeasured  | "not measured"
+  too_narrow  | "too narrow"
+  fits        | "fits"
+  too_wide    | "too wide"
+}
+
+pub data GapCheck { drawn: Gap, linkage: Linkage, range: Range?, fit: Fit }
+
+// Compares the gap after the gene at this place with the count for its two genes.
+pub fn check_gap(map: GeneMap, place: Int, notebook: Notebook, known: Deductions) -> GapCheck {
+  require 0 <= place < 3
+  claim result.drawn == map.gaps[place]
+  claim every gene: Gene {
+    result.linkage.pair.has(gene) == (gene == map.order[place] or gene == map.order[place + 1])
+  }
+
+  // The count is the same as the arc's.
+  claim every arc in linkages(notebook, known) {
+    if arc.pair == result.linkage.pair { arc == result.linkage }
+  }
+
+  claim result.range == likely_range(result.linkage)
+  claim (result.fit == :unmeasured) == (result.linkage.counted == 0)
+  claim if result.range is some(range) {
+    (result.fit == :too_narrow) == (result.drawn < range.low)
+      and (result.fit == :fits) == (range.low <= result.drawn <= range.high)
+      and (result.fit == :too_wide) == (result.drawn > range.high)
+  }
+
+  pair = no_genes.toggled(map.order[place]).toggled(map.order[place + 1])
+  linkage = linkage_of(pair, notebook, known)
+  (drawn, range) = (map.gaps[place], likely_range(linkage))
+  fit: Fit = match range {
+    none => :unmeasured
+    some(likely) if drawn < likely.low => :too_narrow
+    some(likely) if drawn > likely.high => :too_wide
+    else => :fits
+  }
+
+  GapCheck { drawn, linkage, range, fit }
+}
+
+pub proof fn reversal_changes_no_check(map: GeneMap, notebook: Notebook, known: Deductions) {
+  claim every place in 0..3 {
+    check_gap(map.reversed(), 2 - place, notebook, known) == check_gap(map, place, notebook, known)
+  }
+}
