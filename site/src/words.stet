@@ -19,6 +19,9 @@ pub fn listed(items: [Text]) -> Text {
 
 pub fn gene_names(genes: GeneSet) -> Text { listed(genes.list().map(gene => "{gene.name}")) }
 
+// Names the stretch between the gene at this place and the next.
+pub fn gap_name(genes: [Gene], place: Int) -> Text { "{genes[place].name}–{genes[place + 1].name}" }
+
 pub fn describe(gait: Gait) -> Text { listed(Gene.all.map(gene => "{gene.form(gait.has(gene))}")) }
 
 // A count of offspring never makes a map certain or impossible, so this never says that it does.

@@ -1,9 +1,11 @@
 // How far a count of crossovers can be trusted, and whether a drawn gap agrees with it.
 import ./deduction { Deductions }
-import ./gene_map { Gap, GeneMap }
+import ./gene_map { Gap, GeneMap, is_same_order }
 import ./genes { Gene, no_genes }
 import ./linkage { Linkage, linkage_of, linkages }
 import ./notebook { Notebook }
+import ./species { Species }
+import ./verdict { mark, tolerance, turned_like }
 
 // In percent, with both ends included.
 pub data Range { low: Int, high: Int }
@@ -83,4 +85,76 @@ pub proof fn reversal_changes_no_check(map: GeneMap, notebook: Notebook, known: 
   claim every place in 0..3 {
     check_gap(map.reversed(), 2 - place, notebook, known) == check_gap(map, place, notebook, known)
   }
+}
+
+// Why a gap is too far from the truth.
+pub table Reason | words: Str {
+  unmeasured     | "not measured"
+  misled         | "chance misled you"
+  strayed        | "strayed from your counts"
+}
+
+// Gives none for a gap that's close enough.
+fn GapCheck.reason(self, truth: Gap) -> Reason? {
+  if (@drawn - truth).abs() <= tolerance { return none }
+  percent = @linkage.percent() else return :unmeasured
+  if @fit == :fits and (percent - truth).abs() > tolerance { :misled } else { :strayed }
+}
+
+pub data GapResult { check: GapCheck, truth: Gap, reason: Reason? }
+
+// Gives the drawn map's gaps from left to right, or nothing if its order is wrong.
+pub fn gap_results(
+  drawn: GeneMap,
+  truth: GeneMap,
+  notebook: Notebook,
+  known: Deductions,
+) -> List<GapResult> {
+  claim result.size == if is_same_order(drawn.order, truth.order) { 3 } else { 0 }
+  claim every place, gap in result {
+    gap.check == check_gap(drawn, place, notebook, known)
+      and gap.truth == truth.gaps[if drawn.order == truth.order { place } else { 2 - place }]
+  }
+
+  claim every gap in result {
+    is_out = not (-7 <= gap.check.drawn - gap.truth <= 7)
+    is_arc_out = gap.check.linkage.percent() is some(arc) and not (-7 <= arc - gap.truth <= 7)
+    (gap.reason is not none) == is_out
+      and (gap.reason == :unmeasured) == (is_out and gap.check.linkage.counted == 0)
+      and (gap.reason == :misled) == (is_out and gap.check.fit == :fits and is_arc_out)
+  }
+
+  // A student who copied the arc is never blamed for straying from it.
+  claim every gap in result {
+    if gap.check.linkage.percent() == gap.check.drawn { gap.reason != :strayed }
+  }
+
+  if not is_same_order(drawn.order, truth.order) { return [] }
+  true_gaps = turned_like(truth, drawn).gaps
+  [0, 1, 2].map(place => {
+    check = check_gap(drawn, place, notebook, known)
+    GapResult { check, truth: true_gaps[place], reason: check.reason(true_gaps[place]) }
+  })
+}
+
+pub proof fn reversal_changes_no_reason(
+  drawn: GeneMap,
+  truth: GeneMap,
+  notebook: Notebook,
+  known: Deductions,
+) {
+  claim gap_results(drawn.reversed(), truth, notebook, known)
+    == gap_results(drawn, truth, notebook, known).reversed()
+}
+
+// The list never contradicts the rosette for spacing.
+pub proof fn marks_match_the_rosette(
+  answer: Species,
+  truth: Species,
+  notebook: Notebook,
+  known: Deductions,
+) {
+  spec gaps = gap_results(answer.map, truth.map, notebook, known)
+  claim mark(answer, truth).has_spacing
+    == (gaps.size == 3 and every gap in gaps { gap.reason is none })
 }

@@ -1,5 +1,6 @@
 import ./brood { brood_size }
-import ./helpers { set }
+import ./deduction { deduce }
+import ./helpers { notebook_with, set, textbook_brood }
 import ./level { Level }
 
 fn range_of(parted: Int, counted: Int) -> Range? {
@@ -30,5 +31,28 @@ test "every count that a study could reach has the textbook's range" {
     for parted in 0..=counted {
       expect range_of(parted, counted) == textbook_range(parted, counted)
     }
+  }
+}
+
+// Hop and swivel were parted in 22 of these 100, which is likely 15 to 31.
+test "a gap that's out by more than seven gets the one reason that applies" {
+  notebook = notebook_with(textbook_brood)
+  cases: List<(Gap, Gap, Reason?)> = [
+    (22, 29, none),
+    (22, 30, :misled),
+    (15, 30, :misled),
+    (14, 30, :strayed),
+    (21, 29, :strayed),
+    (31, 14, :misled),
+    (31, 15, :strayed),
+    (32, 14, :strayed),
+    (40, 33, none),
+  ]
+
+  for (drawn, actual, reason) in cases {
+    map = GeneMap { order: [:bow, :hop, :swivel, :shuffle], gaps: [10, drawn, 14] }
+    truth = GeneMap { ..map, gaps: [10, actual, 14] }
+    expect gap_results(map, truth, notebook, deduce(notebook)).map(it => it.reason)
+      == [none, reason, none]
   }
 }

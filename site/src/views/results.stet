@@ -10,6 +10,7 @@ import ../rules/verdict { Verdict, mark, tolerance, turned_like }
 import ../words { chance_text, gene_names }
 import ./chips { Chip }
 import ./chromosome { Chromosome }
+import ./gap_results { GapResults }
 import ./professor { Professor }
 
 table headline(rosettes: Int) -> Str {
@@ -34,6 +35,7 @@ pub view Results(outcome: Outcome, on.again) {
       />
       <SpeciesFigure title="The truth" species={@truth}/>
     </div>
+    <GapResults drawn={outcome.answer.map} truth={outcome.truth.map}/>
     <div class="row">
       <Professor class="remark hindsight">{hindsight(outcome)}</Professor>
       <button class="primary" on.click={on.again()}>"Start another study"</button>
