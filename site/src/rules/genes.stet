@@ -41,6 +41,8 @@ pub fn GeneSet.has(self, gene: Gene) -> Bool { (@bits & gene.bit) != 0 }
 
 pub fn GeneSet.list(self) -> List<Gene> { Gene.all.filter(gene => @has(gene)) }
 
+pub fn GeneSet.in_order(self, order: [Gene]) -> List<Gene> { order.filter(gene => @has(gene)) }
+
 pub fn GeneSet.count(self) -> Int { Gene.all.count(gene => @has(gene)) }
 
 pub fn GeneSet.toggled(self, gene: Gene) -> GeneSet { GeneSet { bits: @bits ^ gene.bit } }
