@@ -37,7 +37,7 @@ view Page() {
     <Stage/>
     <Pens key={game.notebook.crosses.size}/>
     <div class="desk">
-      <TallySheet key={game.notebook.crosses.size}/>
+      <TallySheet/>
       if not game.is_over { <MapEditor/> }
     </div>
     if @is_choosing { <NewStudy on.close={@is_choosing = false}/> }

@@ -31,6 +31,9 @@ pub live outcome = @study.outcome()
 pub live is_over = @outcome is not none
 pub live is_parading = @notebook.is_parading()
 
+// The student's map. Once it's handed in, a late change to the draft from another tab is ignored.
+pub live map = @outcome?.answer.map else @draft.map
+
 // These tell of offspring that haven't been sorted, so Page lets only the gate use them.
 pub fn queue() -> List<Gait> { @study.queue() }
 pub fn has_newcomer() -> Bool { @study.has_newcomer() }

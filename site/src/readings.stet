@@ -52,3 +52,17 @@ fn pair_reading(cross: Cross, trial: TestCross, pair: GeneSet) -> Text {
   "Crossovers parted {gene_names(pair)} in {parted} of these {linkage.counted}, or {percent}%."
     + " Between neighbors, each 1% is one map unit."
 }
+
+// For a cross and some genes that have no worksheet.
+pub fn why_no_worksheet(cross: Cross, known: Deductions, genes: GeneSet) -> Text {
+  tested = test_crosses(known, cross.mother, cross.father).map(it => gene_names(it.genes))
+  if tested.is_empty() {
+    "There's no worksheet, because this isn't a test cross. That takes a hybrid of known descent,"
+      + " and a mate that's recessive in two or more of the same genes."
+  } else if test_cross_for(known, cross.mother, cross.father, genes) is none {
+    "There's no worksheet for what you've ticked, because this cross only tests"
+      + " {tested.join(", or ")}."
+  } else {
+    "There's no worksheet for one gene, because a crossover falls between two. Tick at least one more."
+  }
+}

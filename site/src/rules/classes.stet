@@ -7,6 +7,13 @@ import ./linkage { TestCross }
 // round one way for a map, and the other way for its reverse.
 pub const million = 1_000_000
 
+// Rounds to the nearest tenth, with a half going up.
+pub fn to_tenths(millionths: Int) -> Int {
+  claim if millionths >= 0 { -50_000 <= millionths - result * 100_000 < 50_000 }
+
+  (millionths + million / 20) / (million / 10)
+}
+
 // A walk and its opposite.
 pub data Class {
   // The genes that one of the walks takes from the hybrid's second chromosome.
@@ -17,9 +24,8 @@ pub data Class {
   expected_millionths: Int,
 }
 
-pub fn Class.walks(self, trial: TestCross, genes: GeneSet) -> [Gait; 2] {
-  walk = trial.parental.differences(@swapped)
-  [walk.within(genes), walk.opposite().within(genes)]
+pub fn Class.walks(self, trial: TestCross, genes: GeneSet) -> List<Gait> {
+  trial.chromosomes().map(chromosome => chromosome.differences(@swapped).within(genes))
 }
 
 // Runs from the fewest crossovers to the most, and then from left to right.

@@ -13,6 +13,8 @@ fn textbook_classes(genes: Str, map: GeneMap) -> List<(List<Int>, Int, Int)> {
 
 const textbook_map = GeneMap { order: [:bow, :hop, :swivel, :shuffle], gaps: [10, 20, 15] }
 
+expect [0, 49_999, 50_000, 14_175_000, 9_950_000].map(to_tenths) == [0, 0, 1, 142, 100]
+
 test "four genes make eight classes, with the empty ones included" {
   expect textbook_classes("bow hop swivel shuffle", textbook_map) == [
     ([], 58, 61_200_000),
@@ -77,7 +79,7 @@ fn compare_with_model(trial: TestCross, seen: [Gait], genes: GeneSet, map: GeneM
         if class.crossovers.has(at - 1) { is_first = not is_first }
       }
 
-      if trial.parental.has(gene) == is_first { walk = walk.toggled(gene) }
+      if trial.chromosomes()[if is_first { 0 } else { 1 }].has(gene) { walk = walk.toggled(gene) }
     }
 
     walks = [walk, walk.differences(genes)]

@@ -38,6 +38,9 @@ fn test_of(known: Deductions, hybrid: Int, tester: Int) -> TestCross? {
   if known.genomes[hybrid].all(it => cross.is_parental(it.maternal, genes)) { cross } else { none }
 }
 
+// The hybrid's two chromosomes, as far as the tested genes go.
+pub fn TestCross.chromosomes(self) -> [Chromosome; 2] { [@parental.opposite(), @parental] }
+
 pub fn TestCross.covers(self, genes: GeneSet) -> Bool { genes.within(@genes) == genes }
 
 // Whether these genes all came from the same one of the hybrid's chromosomes.

@@ -8,6 +8,3 @@ figcaption { margin-top: 2px; font-size: 12px }
 .specimens figure { width: 92px }
 
 .crossovers { display: grid; grid-template-columns: repeat(3, minmax(0, 170px)); gap: 5%; margin: 8px 0 }
-.route { fill: none; stroke: var(--gold); stroke-width: 21; stroke-linecap: round; stroke-linejoin: round }
-.strands, circle { fill: white; stroke: var(--ink); stroke-width: 2 }
-.filled { fill: var(--ink) }

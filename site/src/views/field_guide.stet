@@ -3,6 +3,7 @@ import widgets/dialog
 import ../rules/genes { Gene, no_genes }
 import ../rules/verdict { tolerance }
 import ./chips { Chip }
+import ./crossover { Crossover }
 import ./walker { Portrait }
 
 pub view FieldGuide(on.close) {
@@ -44,9 +45,9 @@ pub view Method() {
       "Now and then the hybrid's two copies swap ends, and the further apart two genes lie, the more"
       " often that parts them. Of any three genes, the middle one is swapped alone least often."
       <div class="crossovers">
-        <Crossover sides={[0, 0, 0]} caption="No crossover: common"/>
-        <Crossover sides={[0, 0, 1]} caption="One: uncommon"/>
-        <Crossover sides={[0, 1, 0]} caption="Two: rarest"/>
+        <Example sides={[0, 0, 0]} caption="No crossover: common"/>
+        <Example sides={[0, 0, 1]} caption="One: uncommon"/>
+        <Example sides={[0, 1, 0]} caption="Two: rarest"/>
       </div>
     </li>
     <li>
@@ -57,19 +58,6 @@ pub view Method() {
   </ol>
 }
 
-// Traces a gamete along two chromosomes. `sides` says which one each of three genes comes from.
-view Crossover(sides: [Int], caption: Str) {
-  live y = sides.map(side => 14 + side * 28)
-
-  <figure>
-    <svg viewBox="0 0 170 56" aria-hidden="true">
-      <path class="route" d="M 12 {@y[0]} H 45 L 70 {@y[1]} H 100 L 125 {@y[2]} H 158"/>
-      <path class="strands" d="M 12 14 H 158 M 12 42 H 158"/>
-      for x in [30, 85, 140] {
-        <circle class="filled" cx={x} cy="14" r="6"/>
-        <circle cx={x} cy="42" r="6"/>
-      }
-    </svg>
-    <figcaption>{caption}</figcaption>
-  </figure>
+view Example(sides: [Int], caption: Str) {
+  <figure><Crossover sides={sides}/><figcaption>{caption}</figcaption></figure>
 }

@@ -6,6 +6,8 @@ dt, dd { margin: 0 }
 .lens { display: flex; flex-wrap: wrap; align-items: center; gap: 0 16px }
 .lens label { display: flex; align-items: center; gap: 6px; padding-block: 6px; color: var(--gene); font-weight: 700 }
 
+.segmented { align-self: start; justify-self: start }
+
 .counts :global(:is(td, th)) { height: auto; padding: 5px 8px }
 .counts :global(table) { table-layout: fixed; width: 100% }
 .counts :global(th:nth-child(2)) { width: 72px }

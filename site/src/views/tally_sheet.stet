@@ -12,32 +12,53 @@ import ../words { name_of }
 import ./chips { Chips }
 import ./field_guide { Method }
 import ./professor { Professor }
+import ./worksheet { Worksheet }
 
-// It opens at the newest brood's cross.
+table Sheet | title: Str {
+  walks     | "Walks"
+  worksheet | "Worksheet"
+}
+
 pub view TallySheet() {
-  live pools = game.notebook.pooled()
-  var shown = newest_pool() else 0
-
   <section class="panel padded tally" aria-label="Tally">
     <h2>"The tally"</h2>
-    if @pools.get(@shown) is some(cross) {
-      <tabs.Tabs
-        id="crosses"
-        aria-label="Crosses"
-        items={List.filled_by(@pools.size, i => Int(i))}
-        selected={@shown}
-        on.select={@shown = value}
-      >
-        view label(i) { "{name_of(@pools[i].mother)} × {name_of(@pools[i].father)}" }
-      </tabs.Tabs>
-      <tabs.Panel id="crosses" class="stack"><CrossTally key={@shown} cross={cross}/></tabs.Panel>
-    } else {
+    if game.notebook.crosses.is_empty() {
       <p class="muted">
         "There are no offspring to count yet. This is how a geneticist would go about it."
       </p>
       <Method/>
+    } else {
+      <Tallies/>
     }
   </section>
+}
+
+// The choice of sheet lasts for a study, and the rest starts over with each brood.
+view Tallies() {
+  var sheet = Sheet.walks
+
+  <Pools key={game.notebook.crosses.size} sheet={edit @sheet}/>
+}
+
+// It opens at the newest brood's cross.
+view Pools(edit sheet: Sheet) {
+  live pools = game.notebook.pooled()
+  var shown = newest_pool() else 0
+
+  if @pools.get(@shown) is some(cross) {
+    <tabs.Tabs
+      id="crosses"
+      aria-label="Crosses"
+      items={List.filled_by(@pools.size, i => Int(i))}
+      selected={@shown}
+      on.select={@shown = value}
+    >
+      view label(i) { "{name_of(@pools[i].mother)} × {name_of(@pools[i].father)}" }
+    </tabs.Tabs>
+    <tabs.Panel id="crosses" class="stack">
+      <CrossTally key={@shown} cross={cross} sheet={edit @sheet}/>
+    </tabs.Panel>
+  }
 }
 
 fn newest_pool() -> Int? {
@@ -45,7 +66,7 @@ fn newest_pool() -> Int? {
   game.notebook.pooled().find_where(pool => pool.is_between(newest.mother, newest.father))
 }
 
-view CrossTally(cross: Cross) {
+view CrossTally(cross: Cross, edit sheet: Sheet) {
   var genes = all_genes
 
   <dl>
@@ -70,7 +91,15 @@ view CrossTally(cross: Cross) {
     }
   </div>
   <Professor class="remark reading">{reading_of(cross, game.known, @genes)}</Professor>
-  <Counts cross={cross} genes={@genes}/>
+  <div class="segmented" role="group" aria-label="Show">
+    for choice in Sheet.all {
+      <button aria-pressed={@sheet == choice} on.click={@sheet = choice}>{choice.title}</button>
+    }
+  </div>
+  match @sheet {
+    :walks => <Counts cross={cross} genes={@genes}/>
+    :worksheet => <Worksheet cross={cross} genes={@genes}/>
+  }
 }
 
 pub data Row { gait: Gait, count: Int }
