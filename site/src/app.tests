@@ -1,5 +1,5 @@
 import test_tabs { css, open_tab }
-import ./player { hand_in, name_dominant, open_study, run_test_crosses }
+import ./player { draw, hand_in, name_dominant, open_314, open_study, run_test_crosses }
 
 with test_tabs
 
@@ -23,6 +23,7 @@ test "the field guide shows each move by itself, beside its name" {
     expect tab.texts(css(".specimens figure:has(.{move})")) == [move]
   }
 
+  expect tab.has_text(css(".guide"), "Classes. ") and tab.has_text(css(".guide"), "Ranges. ")
   tab.click("Back to the lawn")
   expect tab.count(css(".specimens")) == 0
 }
@@ -36,6 +37,21 @@ test "a study fits a phone, from its first broods to its results" {
   name_dominant(tab, "hops, strides, faces front, bows")
   hand_in(tab)
   expect not tab.overflows_horizontally(css("html"))
+}
+
+test "the worksheet, the ranges and the results' gaps fit a phone" {
+  set_time_limit(120s)
+  tab = open_314(4)
+  draw(tab, "swivel 40 hop 5 shuffle 40 bow")
+  tab.click("Worksheet")
+  tab.resize(390, 800)
+  for part in ["html", ".classes", ".gaps"] { expect not tab.overflows_horizontally(css(part)) }
+  name_dominant(tab, "hops, strides, faces front, bows")
+  hand_in(tab)
+  expect tab.count(css(".reason")) == 3
+  for part in ["html", ".classes", ".gap-results"] {
+    expect not tab.overflows_horizontally(css(part))
+  }
 }
 
 test "each creature in the paddock and the pens makes the moves that its label says" {

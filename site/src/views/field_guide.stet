@@ -24,6 +24,18 @@ pub view FieldGuide(on.close) {
       " two creatures can breed, and the color of a coat means nothing."
     </p>
     <Method/>
+    <p>
+      <strong>"Classes. "</strong>
+      "The tally's Worksheet pairs each walk with its opposite, since the same crossovers make both."
+      " Each class shows how many you observed, and how many your map expects. If they're far apart,"
+      " try another order or other gaps. Of three genes, the double should be the rarest class."
+    </p>
+    <p>
+      <strong>"Ranges. "</strong>
+      "A count is only a sample. The bracket under each slider is the range of gaps that could well"
+      " have given it, and more offspring make it narrower. A gap inside it fits. About one time in"
+      " twenty, chance leaves the true gap outside."
+    </p>
     <footer><button class="primary" on.click={on.close()}>"Back to the lawn"</button></footer>
   </dialog.Dialog>
 }
