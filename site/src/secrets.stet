@@ -1,10 +1,13 @@
 // The adviser says the same of any two studies that have looked alike, at any point in a parade.
 import ./hints { forecast, next_step }
-import ./readings { reading_of }
+import ./readings { reading_of, why_no_worksheet }
 import ./rules/adviser { rate }
+import ./rules/classes { classes }
 import ./rules/deduction { deduce }
+import ./rules/gene_map { GeneMap }
 import ./rules/genes { GeneSet }
-import ./rules/linkage { linkages }
+import ./rules/linkage { linkages, test_cross_for }
+import ./rules/spacing { check_gap }
 import ./rules/study { Study, have_looked_alike, notebook_keeps_secrets }
 
 pub proof fn adviser_keeps_secrets(a: Study, b: Study, mother: Int, father: Int, genes: GeneSet) {
@@ -26,6 +29,30 @@ pub proof fn adviser_keeps_secrets(a: Study, b: Study, mother: Int, father: Int,
 
   claim linkages(ours, deduce(ours)) == linkages(theirs, deduce(theirs))
   claim identical(rate(ours), rate(theirs))
+
+  notebook_keeps_secrets(a, b)
+}
+
+// With the same drawn map, they have the same worksheets, ranges and verdicts too.
+pub proof fn map_checks_keep_secrets(a: Study, b: Study, drawn: GeneMap, genes: GeneSet) {
+  require have_looked_alike(a, b)
+
+  spec ours = a.notebook()
+  spec theirs = b.notebook()
+  claim every place in 0..3 {
+    check_gap(drawn, place, ours, deduce(ours)) == check_gap(drawn, place, theirs, deduce(theirs))
+  }
+
+  claim every i, pool in ours.pooled() {
+    twin = theirs.pooled()[i]
+    found = test_cross_for(deduce(ours), pool.mother, pool.father, genes)
+    found == test_cross_for(deduce(theirs), twin.mother, twin.father, genes)
+      and if found is some(trial) and genes.count() >= 2 {
+        classes(trial, pool.seen, genes, drawn) == classes(trial, twin.seen, genes, drawn)
+      } else {
+        why_no_worksheet(pool, deduce(ours), genes) == why_no_worksheet(twin, deduce(theirs), genes)
+      }
+  }
 
   notebook_keeps_secrets(a, b)
 }

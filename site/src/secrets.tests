@@ -87,6 +87,19 @@ test "partway through a parade, nothing but the gate tells of those who are stil
   expect all_but_the_gate(ours) != all_but_the_gate(theirs)
 }
 
+test "partway through a parade, no worksheet or range tells of the true map or of those in line" {
+  set_time_limit(120s)
+  study = test_cross(each(0, 25))
+  (ours, theirs) = (open(study, "ours"), open(twin_of(study), "theirs"))
+  for target in ["Worksheet", "Count by swivel", "Count by shuffle"] {
+    for tab in [ours, theirs] { tab.click(target) }
+    expect ours.count(css(".classes")) == 1 and all_but_the_gate(ours) == all_but_the_gate(theirs)
+  }
+
+  for tab in [ours, theirs] { tab.click("Sort the rest for me") }
+  for part in [".classes", ".gap-check"] { expect ours.texts(css(part)) != theirs.texts(css(part)) }
+}
+
 test "between parades, no hint or forecast tells of the true map" {
   study = test_cross(brood_size)
   (ours, theirs) = (open(study, "ours"), open(twin_of(study), "theirs"))
@@ -108,7 +121,7 @@ test "nothing tells of a dominant form that no brood has shown" {
 
   (ours, theirs) = (open(study, "ours"), open(json.decode<Study>(json.encode(save)), "theirs"))
   expect ours.is_visible("4 broods left") and ours.screen() == theirs.screen()
-  for target in [css(".pen button"), "Enid", "Gladys", "Dotty", "hops is dominant"] {
+  for target in [css(".pen button"), "Enid", "Gladys", "Dotty", "hops is dominant", "Worksheet"] {
     for tab in [ours, theirs] { tab.click(target) }
     expect ours.screen() == theirs.screen()
   }
