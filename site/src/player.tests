@@ -17,7 +17,12 @@ pub fn open_study() -> BrowserTab {
 
 // Opens a first practical in which two founders have been crossed, and one of their young, Gladys,
 // has been crossed with Agatha this many times. The last brood has `waiting` still at the gate.
-pub fn open_test_crosses(number: StudyNumber, founders: (Int, Int), count: Int, waiting: Int = 0) -> BrowserTab {
+pub fn open_test_crosses(
+  number: StudyNumber,
+  founders: (Int, Int),
+  count: Int,
+  waiting: Int = 0,
+) -> BrowserTab {
   var study = Study(:practical, number)
   study.cross(founders.0, founders.1)
   hybrid = study.queue()[0]

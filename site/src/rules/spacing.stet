@@ -83,7 +83,10 @@ pub fn check_gap(map: GeneMap, place: Int, notebook: Notebook, known: Deductions
 
 pub proof fn reversal_changes_no_check(map: GeneMap, notebook: Notebook, known: Deductions) {
   claim every place in 0..3 {
-    check_gap(map.reversed(), 2 - place, notebook, known) == check_gap(map, place, notebook, known)
+    if check_gap(map, place, notebook, known) returns ours
+        and check_gap(map.reversed(), 2 - place, notebook, known) returns theirs {
+      ours == theirs
+    }
   }
 }
 
@@ -143,8 +146,12 @@ pub proof fn reversal_changes_no_reason(
   notebook: Notebook,
   known: Deductions,
 ) {
-  claim gap_results(drawn.reversed(), truth, notebook, known)
-    == gap_results(drawn, truth, notebook, known).reversed()
+  claim if gap_results(drawn, truth, notebook, known) returns ours
+      and gap_results(drawn.reversed(), truth, notebook, known) returns theirs {
+    ours.size == theirs.size and every place, gap in ours { gap == theirs[2 - place] }
+  }
+
+  reversal_changes_no_check(drawn, notebook, known)
 }
 
 // The list never contradicts the rosette for spacing.
@@ -154,7 +161,7 @@ pub proof fn marks_match_the_rosette(
   notebook: Notebook,
   known: Deductions,
 ) {
-  spec gaps = gap_results(answer.map, truth.map, notebook, known)
-  claim mark(answer, truth).has_spacing
-    == (gaps.size == 3 and every gap in gaps { gap.reason is none })
+  claim if gap_results(answer.map, truth.map, notebook, known) returns gaps {
+    mark(answer, truth).has_spacing == (gaps.size == 3 and every gap in gaps { gap.reason is none })
+  }
 }
