@@ -83,9 +83,6 @@ fn swaps_from(first: Gene, genes: GeneSet) -> List<GeneSet> {
     2 => 2
     3 => 4
     else => 8
-  } by {
-    cases first
-    cases genes.bits
   }
 
   all_sets.filter(swapped => swapped.within(genes) == swapped and not swapped.has(first))

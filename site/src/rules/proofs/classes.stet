@@ -63,7 +63,6 @@ proof fn listed_once(swapped: GeneSet, first: Gene, genes: GeneSet) {
 
   claim swaps_from(first, genes).count(it => it == swapped) == Int(not swapped.has(first))
 
-  spelled_out(it => Int(it == swapped))
   prove all_sets.count(it => it == swapped) == 1
 }
 
@@ -97,12 +96,6 @@ proof fn one_swap_each(trial: TestCross, gait: Gait, first: Gene, genes: GeneSet
   } by {
     swaps_come_in_pairs(trial, gait, own, other, genes)
   }
-
-  count_same(
-    swaps_from(first, genes),
-    swapped => is_swapped(trial, gait, swapped, genes),
-    it => it == own,
-  )
 }
 
 proof fn chances_add_up(first: Gene, genes: GeneSet, map: GeneMap) {
@@ -138,7 +131,6 @@ proof fn shared_once(way: GeneSet, first: Gene, genes: GeneSet, map: GeneMap) {
   spec own = way.within(genes)
   listed_once(own, first, genes)
   prove own.has(first) == way.has(first)
-  prove swaps.sum(it => Int(it == own)) == Int(not way.has(first))
   sum_scaled(
     swaps,
     exact_way(way, map),
@@ -171,7 +163,6 @@ proof fn chance_is_reversible(swapped: GeneSet, genes: GeneSet, map: GeneMap) {
   claim exact_chance(swapped, genes, map.reversed()) == exact_chance(swapped, genes, map)
 
   spec reversed = map.reversed()
-  prove every way in all_sets { exact_way(way, reversed) == exact_way(way, map) }
   sum_same(
     all_sets,
     way => share(way, swapped, genes, reversed),
