@@ -12,7 +12,7 @@ It's written in Stet, whose pages are experimental. This one has been tried only
 
 1. **Pick two parents** on the lawn. Your adviser says what the cross would show before you spend a brood on it.
 2. **Sort the parade** of 50 offspring. It stops at each new walk until you tick its moves (or, with the focus on those controls, press 1 to 4, and Enter), and lookalikes then find their own pen. You can hurry it, or have the rest sorted for you.
-3. **Keep** any offspring that you want to breed from.
+3. **Keep** any offspring that you want to breed from, and send back any that you no longer want.
 4. **Count** by three genes to find the middle one, or by two to measure their distance. Switch from Walks to Worksheet to see each class of crossover beside the number that your map expects.
 5. **Draw your map,** check each gap against the range under its slider, have the adviser rate the order against its rivals, and hand it in. There's a rosette for dominance, one for order, and one for getting every gap within 7 map units.
 
@@ -39,11 +39,20 @@ There are three levels, whose founders call for different plans. A level and a n
 
 **Checked as the page runs.** A save is tested against Study's and Brood's claims whenever it's read. One whose family history couldn't have happened gives way to a fresh study. It isn't compared with the puzzle that its number deals, so a consistent forgery is accepted.
 
+## Sending a creature back
+
+- **Any kept creature can be sent back** to its pen until the answer is in, even one that has bred. A founder can't. It takes no confirmation and no brood, and lasts through a reload.
+- **Just that one leaves the paddock,** and the others keep their names and their order. It's no longer picked, in any tab, and any other pick stays. The focus goes to the creature that takes its place, or else to the last one.
+- **"Keep one"** brings out those that were sent back to that pen first, in their old paddock order. Each has its old name, coat and place, and is picked like any that's newly kept. One that's kept for the first time gets a new name, so nobody is in the paddock twice and no two creatures share a name.
+- **Its broods still count,** under its name. The adviser never suggests crossing it, and says to keep one from its pen if it's needed.
+- Once the answer is in, nobody is sent back or kept.
+
 ## Testing a map against the counts
 
 - **The worksheet** is for a cross and two to four ticked genes that it tests. Where both parents are tested, it follows the one that's tested for those genes. It uses the drawn map, or the one that was handed in. The choice of Walks or Worksheet lasts from brood to brood, until a new study or a reload.
 - **A class** is a walk and its opposite. Classes run from the fewest crossovers to the most, and then from left to right. Each sorted offspring of the cross is in exactly one, and both the observed and the expected numbers add up to those offspring.
 - **An expected number** takes the gaps to cross over independently, so two crossovers across an unticked gene cancel. It's worked out exactly, and shown to one decimal with a half rounded up. The total is added up before rounding.
+- **The arcs' labels** are whole, and clear of each other and of the other arcs, whatever gaps are drawn. For that, the arcs are evenly spread, and only their feet bend to the genes.
 - **A gap's range** is the 95% Wilson score interval of its arc's count, with each end rounded to the nearest percent. The gap fits (ends included), or is too narrow or too wide. With nothing counted, it's not measured. The words give the whole range, and the drawing ends in an arrow where the range runs past the slider.
 - **The middle gene** comes with a caution, and both counts, just when its lone swaps are 1 to 3 fewer than the next rarest.
 - **The results** list the gaps when the order is right, and mark each that's out by more than 7. It was "not measured" if nothing was counted. "Chance misled you" if it fitted its range and the arc is itself more than 7 from the truth. Otherwise it "strayed from your counts".
