@@ -90,8 +90,7 @@ pub fn sort_rest() { @progress.change(it => it.study.sort_rest()) }
 
 // A creature is kept in order to breed, so it's picked as a parent straight away.
 pub fn keep(brood: Int, gait: Gait) {
-  if not @progress.change(it => it.study.keep(brood, gait)) { return }
-  id = @notebook.stock.size - 1
+  id = @progress.change(it => it.study.keep(brood, gait)) else return
   toggle_parent(id)
   toasts.show("{name_of(id)} has joined the paddock.", duration: 3s)
 }

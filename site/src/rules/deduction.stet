@@ -7,7 +7,7 @@ pub data Deductions {
   // The genes whose dominant form has been shown, and those of them in which it's the silly one.
   settled: GeneSet = no_genes,
   dominant: GeneSet = no_genes,
-  // For each creature in the paddock, the genomes that its walk and its ancestry allow.
+  // For each creature in the stock, the genomes that its walk and its ancestry allow.
   genomes: List<List<Genome>> = [],
 }
 

@@ -2,8 +2,9 @@
 import ./brood { brood_size }
 import ./genes { Gait }
 
-// A creature in the paddock. Its id is its place in the stock, and a founder has no brood.
-pub data Breeder { key id: Int, gait: Gait, brood: Int? = none }
+// A founder, which has no brood, or a creature that has been kept. Its id is its place in the
+// stock, and gives it its name and its coat. It stays in the stock when it's sent back to its pen.
+pub data Breeder { key id: Int, gait: Gait, brood: Int? = none, is_sent_back: Bool = false }
 
 // One brood, with its parents' ids and the walks of the offspring that have been sorted.
 pub data Cross { mother: Int, father: Int, seen: List<Gait> }
@@ -21,6 +22,8 @@ pub spec fn has_whole_pedigree(notebook: Notebook) -> Bool {
       }
     }
 }
+
+pub fn Notebook.paddock(self) -> List<Breeder> { @stock.filter(it => not it.is_sent_back) }
 
 // The creatures are hermaphrodites, so it makes no difference which parent is which.
 pub fn Cross.is_between(self, a: Int, b: Int) -> Bool {

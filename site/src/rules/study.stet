@@ -14,7 +14,7 @@ pub const last_number = 9999
 pub type StudyNumber = Int where 1 <= it <= last_number, "Choose a number from 1 to 9999."
 
 pub data Birth is Json { brood: Int, place: Int }
-pub data Resident is Json { genome: Genome, birth: Birth? = none }
+pub data Resident is Json { genome: Genome, birth: Birth? = none, is_sent_back: Bool = false }
 pub data Mating is Json { mother: Int, father: Int, brood: Brood }
 
 pub type Study {
@@ -43,7 +43,9 @@ pub type Study {
       resident.genome.maternal == resident.genome.paternal
     }
   }
-  // No offspring is kept twice.
+  // A founder has no pen to go back to.
+  claim every resident in @stock { resident.birth is not none or not resident.is_sent_back }
+  // No offspring is in the stock twice.
   // allow(slow-guard): the stock has at most 356 creatures, if every offspring is kept.
   claim every id, resident in @stock {
     resident.birth is none or every earlier in 0..id { @stock[earlier].birth != resident.birth }
@@ -63,11 +65,18 @@ pub type Study {
     @number == old @number and @level == old @level and @species == old @species
   }
   // What has happened stays so. No creature or brood is changed or lost, and no sorting is undone.
+  // A creature that goes to its pen and back keeps its place in the stock, and so its name.
   claim every method {
-    (old @stock).is_prefix_of(@stock) and every i, mating in old @matings {
+    every id, resident in old @stock {
+      @stock.get(id) is some(now) and now.genome == resident.genome and now.birth == resident.birth
+    }
+  }
+  claim every method {
+    every i, mating in old @matings {
       @matings.get(i) is some(now) and is_further_sorted(mating, now)
     }
   }
+  claim every method except [keep, send_back] { @stock == old @stock }
   claim every method except [hand_in] { @answer == old @answer }
   // The truth never comes out while some offspring have yet to be sorted.
   claim every method {
@@ -75,10 +84,10 @@ pub type Study {
       every mating in @matings { mating.brood.sorted == brood_size }
     }
   }
-  // Once the truth is out, the answer stands and nothing more is bred.
+  // Once the truth is out, the answer stands, and nothing more is bred, kept or sent back.
   claim every method {
     if old @answer is not none {
-      @answer == old @answer and @matings.size == old @matings.size
+      @answer == old @answer and @matings.size == old @matings.size and @stock == old @stock
     }
   }
 
@@ -139,16 +148,18 @@ pub fn Study.queue(self) -> List<Gait> {
   brood.young[brood.sorted..].map(child => child.gait(@species.dominant))
 }
 
+fn Study.is_in_paddock(self, id: Int) -> Bool { @stock.get(id)?.is_sent_back == false }
+
 pub fn Study.can_cross(self, mother: Int, father: Int) -> Bool {
   claim result
     == (mother != father
-      and @stock.get(mother) is not none
-      and @stock.get(father) is not none
+      and @stock.get(mother)?.is_sent_back == false
+      and @stock.get(father)?.is_sent_back == false
       and @matings.size < @level.broods
       and (every mating in @matings { mating.brood.sorted == brood_size })
       and @answer is none)
 
-  is_pair = mother != father and 0 <= mother < @stock.size and 0 <= father < @stock.size
+  is_pair = mother != father and @is_in_paddock(mother) and @is_in_paddock(father)
   is_pair and @broods_left() > 0 and @queue().is_empty() and @answer is none
 }
 
@@ -212,34 +223,83 @@ pub fn Study.sort_rest(edit self) {
   for gait in @queue() { _ = @sort_as(gait) }
 }
 
-// Moves a creature from one of a brood's pens to the paddock, if any is left there.
-pub fn Study.keep(edit self, brood: Int, gait: Gait) -> Bool {
-  claim result == any place in 0..brood_size {
-    birth = Birth { brood, place }
-    sorted_offspring(old @matings, birth)?.gait(@species.dominant) == gait
-      and every resident in old @stock { resident.birth != birth }
-  }
+// Moves a creature from one of a brood's pens to the paddock, if any is left there, and gives its
+// id. Those that were sent back come out first.
+pub fn Study.keep(edit self, brood: Int, gait: Gait) -> Int? {
+  claim (result is not none)
+    == (old @answer is none and any place in 0..brood_size {
+      birth = Birth { brood, place }
+      sorted_offspring(old @matings, birth)?.gait(@species.dominant) == gait
+        and every resident in old @stock { resident.birth != birth or resident.is_sent_back }
+    })
 
-  claim if result {
+  claim if result is some(id) {
     @matings[brood].brood.seen(@species.dominant).has(gait)
-      and @stock.last()?.genome.gait(@species.dominant) == gait
-      and @stock.last()?.birth?.brood == brood
-      and @stock[..@stock.size - 1] == old @stock
-      and identical(self, Study { ..old self, stock: @stock })
+      and @stock[id].genome.gait(@species.dominant) == gait
+      and @stock[id].birth?.brood == brood
+      and has_only_moved(old self, self, id)
+      and @is_in_paddock(id)
+      and not old @is_in_paddock(id)
   } else {
     identical(self, old self)
   }
 
-  litter = @matings.get(brood)?.brood else return false
+  // Nobody who was sent back to that pen is passed over for a later creature, or for a new one.
+  claim if result is some(id) {
+    every other, resident in old @stock {
+      is_from_pen =
+        resident.birth?.brood == brood and resident.genome.gait(@species.dominant) == gait
+      if is_from_pen and resident.is_sent_back { id <= other }
+    }
+  }
+
+  if @answer is not none { return none }
+  litter = try @matings.get(brood)?.brood
+  returning = @stock.find_where(it => {
+    it.is_sent_back and it.birth?.brood == brood and it.genome.gait(@species.dominant) == gait
+  })
+
+  if returning is some(id) {
+    @stock[id].is_sent_back = false
+    return id
+  }
+
   for place, seen in litter.seen(@species.dominant) {
     birth = Birth { brood, place }
     if seen == gait and not @stock.any(resident => resident.birth == birth) {
       @stock.push(Resident { genome: litter.young[place], birth })
-      return true
+      return @stock.size - 1
     }
   }
 
-  false
+  none
+}
+
+// Moves a kept creature from the paddock to the pen that it came from. Returns whether it did.
+pub fn Study.send_back(edit self, id: Int) -> Bool {
+  claim result
+    == (old @answer is none
+      and (old @stock).get(id) is some(resident)
+      and resident.birth is not none
+      and not resident.is_sent_back)
+
+  claim if result {
+    has_only_moved(old self, self, id) and @stock[id].is_sent_back
+  } else {
+    identical(self, old self)
+  }
+
+  if @answer is not none or not @is_in_paddock(id) or @stock[id].birth is none { return false }
+  @stock[id].is_sent_back = true
+  true
+}
+
+// Nothing has changed but this creature, which is at the end of the stock if it's new.
+spec fn has_only_moved(was: Study, now: Study, id: Int) -> Bool {
+  0 <= id <= was.stock.size
+    and now.stock.size == max(was.stock.size, id + 1)
+    and (every other, resident in was.stock { other == id or now.stock[other] == resident })
+    and identical(now, Study { ..was, stock: now.stock })
 }
 
 // Only the first answer counts, since the truth is shown after it. None is taken during a parade.
@@ -277,15 +337,17 @@ pub fn Study.notebook(self) -> Notebook {
 
   claim every id, resident in @stock {
     gait = resident.genome.gait(@species.dominant)
-    result.stock[id] == Breeder { id, gait, brood: resident.birth?.brood }
+    result.stock[id]
+      == Breeder { id, gait, brood: resident.birth?.brood, is_sent_back: resident.is_sent_back }
   }
 
   claim has_whole_pedigree(result)
   claim result.is_parading() == not @queue().is_empty()
 
   var stock = List<Breeder>(), crosses = List<Cross>()
-  for id, Resident { genome, birth } in @stock {
-    stock.push(Breeder { id, gait: genome.gait(@species.dominant), brood: birth?.brood })
+  for id, Resident { genome, birth, is_sent_back } in @stock {
+    gait = genome.gait(@species.dominant)
+    stock.push(Breeder { id, gait, brood: birth?.brood, is_sent_back })
   }
 
   for Mating { mother, father, brood } in @matings {
@@ -303,6 +365,7 @@ pub spec fn have_looked_alike(a: Study, b: Study) -> Bool {
     and (every id, ours in a.stock {
       theirs = b.stock[id]
       ours.birth?.brood == theirs.birth?.brood
+        and ours.is_sent_back == theirs.is_sent_back
         and ours.genome.gait(a.species.dominant) == theirs.genome.gait(b.species.dominant)
     })
     and every i, ours in a.matings {

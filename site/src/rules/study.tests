@@ -53,10 +53,81 @@ test "only a sorted offspring can be kept, and only once" {
   var study = Study(:practical, 1)
   study.cross(0, 1)
   gait = study.queue()[0]
-  expect not study.keep(0, gait)
+  expect study.keep(0, gait) is none
   _ = study.sort_as(gait)
-  expect study.keep(0, gait) and not study.keep(0, gait) and not study.keep(1, gait)
+  expect study.keep(0, gait) == 6 and study.keep(0, gait) is none and study.keep(1, gait) is none
   expect study.notebook().stock[6..] == [Breeder { id: 6, gait, brood: 0 }]
+}
+
+test "only a kept creature can be sent back, and it can't breed until it's kept again" {
+  var study = Study(:practical, 1)
+  study.cross(0, 1)
+  gait = study.queue()[0]
+  study.sort_rest()
+  expect study.keep(0, gait) == 6
+  for id in [-1, 0, 5, 7] { expect not study.send_back(id) }
+  expect study.send_back(6) and not study.send_back(6)
+  expect not study.can_cross(6, 0) and not study.can_cross(0, 6) and study.broods_left() == 4
+  expect study.keep(0, gait) == 6 and study.can_cross(6, 0)
+}
+
+test "once the answer is in, nobody is sent back or kept" {
+  var study = three_broods()
+  study.sort_rest()
+  expect study.send_back(6)
+  study.hand_in(copy study.species)
+  expect not study.send_back(7)
+  for Breeder { gait, brood, .. } in study.notebook().stock[6..] {
+    expect study.keep(brood else panic("it was kept"), gait) is none
+  }
+}
+
+// The model has a list of ids for the paddock, and one for those sent back to each pen.
+test "keeping and sending back match a plain model" (seed: u32) {
+  var study = three_broods(), rng = random.new(seed)
+  study.sort_rest()
+  crosses = study.notebook().crosses
+  var paddock = List.filled_by(8, id => Int(id)), named = 8
+  var pen_of = Map.of([0, 1], brood => (6 + brood, (brood, crosses[brood].seen[0])))
+  var waiting = Map<(Int, Gait), List<Int>>()
+  for _ in 0..60 {
+    if rng.below(5) < 2 {
+      id = rng.below(named + 1)
+      expect study.send_back(id) == (id >= 6 and paddock.has(id))
+      if paddock.has(id) and pen_of.get(id) is some(pen) {
+        waiting.get_or_insert(pen, []).push(id)
+        paddock.retain(other => other != id)
+      }
+    } else {
+      brood = rng.below(3)
+      gait = tally(crosses[brood].seen)[rng.below(tally(crosses[brood].seen).size)].gait
+      out = paddock.count(id => pen_of.get(id) == (brood, gait))
+      kept = study.keep(brood, gait)
+      if out == crosses[brood].seen.count(it => it == gait) {
+        expect kept is none
+        continue
+      }
+
+      id = waiting.get_or_insert((brood, gait), []).min() else named
+      expect kept == id
+      waiting.get_or_insert((brood, gait), []).retain(other => other != id)
+      pen_of[id] = (brood, gait)
+      paddock = (paddock + [id]).sorted()
+      named = max(named, id + 1)
+    }
+
+    expect study.notebook().paddock().map(it => it.id) == paddock
+  }
+
+  expect study.notebook().crosses == crosses
+  expect json.try_decode<Study>(json.encode(study)) == study
+}
+
+test "a study that was saved before anyone could be sent back has everyone in the paddock" {
+  saved = json.encode(three_broods())
+  earlier = saved.replace(`,"is_sent_back":false`, "")
+  expect earlier != saved and not earlier.contains("sent_back")
+  expect json.decode<Study>(earlier).notebook().paddock().size == 8
 }
 
 test "a repeated cross gives a fresh brood, which is pooled with the first" {
@@ -64,7 +135,7 @@ test "a repeated cross gives a fresh brood, which is pooled with the first" {
   study.cross(0, 1)
   gait = study.queue()[0]
   study.sort_rest()
-  expect study.keep(0, gait) and study.keep(0, gait)
+  expect study.keep(0, gait) == 6 and study.keep(0, gait) == 7
   for (mother, father) in [(6, 7), (7, 6)] {
     study.cross(mother, father)
     study.sort_rest()
@@ -86,7 +157,7 @@ test "handing in shows the truth, and after that neither the answer nor the broo
 }
 
 type Few = Int where 0 <= it < 9
-type Step = cross(Few, Few) | name(Gait) | follow | finish | keep(Few, Gait)
+type Step = cross(Few, Few) | name(Gait) | follow | finish | keep(Few, Gait) | send_back(Few)
 
 test "whatever is done, the tallies add up and the study reads back" (steps: List<Step>) {
   var study = Study(:practical, 1)
@@ -97,6 +168,7 @@ test "whatever is done, the tallies add up and the study reads back" (steps: Lis
       :follow => _ = study.sort_lookalike()
       :finish => study.sort_rest()
       :keep(brood, gait) => _ = study.keep(brood, gait)
+      :send_back(id) => _ = study.send_back(id)
     }
 
     crosses = study.notebook().crosses
@@ -195,7 +267,7 @@ fn expect_workable_plan(take study: Study) {
   if not study.can_cross(0, 1) { return }
   match plan(study.notebook(), study.broods_left()) {
     :breed_hybrid(genes) => expect genes.count() >= 2
-    :keep(brood, gait) => expect study.keep(brood, gait)
+    :keep(brood, gait) => expect study.keep(brood, gait) is not none
     :run(cross) => expect study.can_cross(cross.hybrid, cross.tester)
     :wrap_up(_) => expect study.broods_left() == 1
   }
@@ -256,6 +328,7 @@ type Forgery =
   | unsorted_place
   | genome_of_a_lookalike
   | hybrid_founder
+  | founder_sent_back
   | kept_twice
   | kept_before_its_parent
   | bred_before_its_birth
@@ -297,6 +370,7 @@ test "a save whose family history couldn't have happened is refused" {
       save.stock[8].genome = true_breeding(hybrid.gait(study.species.dominant))
     }
     :hybrid_founder => save.stock[8].birth = none
+    :founder_sent_back => save.stock[0].is_sent_back = true
     :kept_twice => save.stock[8] = study.stock[6]
     :kept_before_its_parent => save.matings[1].mother = 8
     :bred_before_its_birth => {
