@@ -16,6 +16,11 @@ pub fn plan(notebook: Notebook, broods_left: Int) -> Plan {
   // A hybrid is only worth breeding if there'll be a brood left with which to test it.
   claim if result is :breed_hybrid(_) { broods_left >= 2 }
 
+  // The student is never told to cross a creature that has been sent back.
+  claim if result is :run(cross) {
+    not notebook.stock[cross.hybrid].is_sent_back and not notebook.stock[cross.tester].is_sent_back
+  }
+
   widened = with_one_from_each_pen(notebook)
   known = deduce(widened)
   pairs = linkages(notebook, known)
@@ -24,7 +29,7 @@ pub fn plan(notebook: Notebook, broods_left: Int) -> Plan {
 
   // A pair is only counted again once there's nothing new that the broods could show.
   allows_repeats = uncounted.is_empty() or (is_last_brood and known.settled == all_genes)
-  crosses = possible_test_crosses(known)
+  crosses = possible_test_crosses(widened.paddock(), known)
     .filter(cross => { allows_repeats or uncounted.any(pair => cross.covers(pair)) })
 
   best = crosses.min_by(cross => -worth(cross, pairs)) else {
@@ -39,6 +44,7 @@ pub fn plan(notebook: Notebook, broods_left: Int) -> Plan {
   }
 }
 
+// These stand in for any that were sent back, too, since nothing seen tells penmates apart.
 fn with_one_from_each_pen(notebook: Notebook) -> Notebook {
   var stock = notebook.stock
   for brood, cross in notebook.crosses {
@@ -51,10 +57,10 @@ fn with_one_from_each_pen(notebook: Notebook) -> Notebook {
 }
 
 // Those between the earliest creatures come first, so a tie goes to the ones already kept.
-fn possible_test_crosses(known: Deductions) -> List<TestCross> {
+fn possible_test_crosses(paddock: [Breeder], known: Deductions) -> List<TestCross> {
   var found = List<TestCross>()
-  for later in 0..known.genomes.size {
-    for earlier in 0..later { found.extend(test_crosses(known, earlier, later)) }
+  for place, later in paddock {
+    for earlier in paddock[..place] { found.extend(test_crosses(known, earlier.id, later.id)) }
   }
 
   found

@@ -17,6 +17,14 @@ test "the plan is to breed a hybrid, keep it, and cross it with the most recessi
   expect plan(notebook, 3) is :run(TestCross { hybrid: 4, tester: 2, .. })
 }
 
+test "a hybrid that was sent back gives way to its sister, or else has to be kept again" {
+  var notebook = notebook_with([])
+  notebook.stock[4].is_sent_back = true
+  expect plan(notebook, 3) == :keep(0, set("hop shuffle bow"))
+  notebook.stock.push(Breeder { id: 5, gait: set("hop shuffle bow"), brood: 0 })
+  expect plan(notebook, 3) is :run(TestCross { hybrid: 5, tester: 2, .. })
+}
+
 fn most_unlike_founders(notebook: Notebook, genes: GeneSet) -> (Int, Int) {
   pairs = List.filled_by(36, i => (Int(i / 6), Int(i % 6)))
   pairs.max_by(((a, b)) => {

@@ -288,6 +288,12 @@ test "the advice is sound at each turn of any study, parades included" (seed: u3
     expect_true_deductions(study)
     expect_true_arcs(study)
     expect_workable_plan(study)
+
+    // The plan can still be followed with any of them sent back.
+    var thinned = copy study
+    for id in 0..study.stock.size {
+      if rng.below(2) == 0 and thinned.send_back(id) { expect_workable_plan(thinned) }
+    }
   }
 
   expect json.try_decode<Study>(json.encode(study)) == study
