@@ -24,6 +24,7 @@ test "the field guide shows each move by itself, beside its name" {
   }
 
   expect tab.has_text(css(".guide"), "Classes. ") and tab.has_text(css(".guide"), "Ranges. ")
+  expect tab.has_text(css(".guide"), "Press Send back ")
   tab.click("Back to the lawn")
   expect tab.count(css(".specimens")) == 0
 }

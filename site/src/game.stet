@@ -16,7 +16,7 @@ import ./words { name_of }
 data Progress is Json { study: Study, draft: Draft = Draft {} }
 
 var first_visit = Progress { study: Study(:practical, random_number()) }
-live progress = storage.slot("progress", @first_visit)
+live progress = storage.slot("progress", @first_visit, on.outside_change: drop_absent_parents())
 
 // The study holds the secrets, so the views only get the parts of it that follow.
 live study = @progress.value.study
@@ -26,6 +26,7 @@ pub live number = @study.number
 pub live broods_left = @study.broods_left()
 pub live draft = @progress.value.draft
 pub live notebook = @study.notebook()
+pub live paddock = @notebook.paddock()
 pub live known = deduce(@notebook)
 pub live outcome = @study.outcome()
 pub live is_over = @outcome is not none
@@ -44,9 +45,12 @@ pub live passed = @notebook.crosses.last()?.seen else []
 // A brood that's turning out all alike breaks into a run.
 pub live step_time = if @passed.size >= 5 and tally(@passed).size == 1 { 150ms } else { 400ms }
 
-// Another tab may have started a new study, which lacks a creature that was picked in this one.
+// Another tab may have sent back a creature that was picked in this one, or begun a new study.
 var picked: List<Int> = []
-pub live parents = @picked.filter(id => id < @notebook.stock.size and not @is_over)
+pub live parents = @picked.filter(id => @paddock.any(it => it.id == id) and not @is_over)
+
+// Without this, a creature that came back to the paddock would still be picked.
+fn drop_absent_parents() { @picked = @parents }
 
 pub fn random_number() -> StudyNumber { 1 + Random.below(last_number) }
 
@@ -91,8 +95,14 @@ pub fn sort_rest() { @progress.change(it => it.study.sort_rest()) }
 // A creature is kept in order to breed, so it's picked as a parent straight away.
 pub fn keep(brood: Int, gait: Gait) {
   id = @progress.change(it => it.study.keep(brood, gait)) else return
-  toggle_parent(id)
+  if not @parents.has(id) { toggle_parent(id) }
   toasts.show("{name_of(id)} has joined the paddock.", duration: 3s)
+}
+
+pub fn send_back(id: Int) {
+  if not @progress.change(it => it.study.send_back(id)) { return }
+  drop_absent_parents()
+  toasts.show("{name_of(id)} has gone back to its pen.", duration: 3s)
 }
 
 // The parade moves by itself, and stops for each walk that has no pen yet.

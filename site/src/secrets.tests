@@ -104,7 +104,8 @@ test "between parades, no hint or forecast tells of the true map" {
   study = test_cross(brood_size)
   (ours, theirs) = (open(study, "ours"), open(twin_of(study), "theirs"))
   expect ours.has_text(css(".hint"), "Rare walks") and ours.screen() == theirs.screen()
-  for target in ["Gladys", "Agatha", "Basil", "Keep one that hops, shuffles, swivels and bows"] {
+  keep = "Keep one that hops, shuffles, swivels and bows"
+  for target in ["Gladys", "Agatha", "Basil", keep, "Send Gladys back", "Send Horace back", keep] {
     for tab in [ours, theirs] { tab.click(target) }
     expect ours.screen() == theirs.screen()
   }

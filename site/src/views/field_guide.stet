@@ -25,6 +25,11 @@ pub view FieldGuide(on.close) {
     </p>
     <Method/>
     <p>
+      <strong>"Spares. "</strong>
+      "Press Send back under a creature that you've kept, and it leaves the paddock for its pen. That"
+      " costs no brood, and Keep one at that pen brings it out again. The founders always stay."
+    </p>
+    <p>
       <strong>"Classes. "</strong>
       "The tally's Worksheet pairs each walk with its opposite, since the same crossovers make both."
       " Each class shows how many you observed, and how many your map expects. If they're far apart,"

@@ -4,7 +4,11 @@
   justify-content: space-evenly;
   gap: 4px 0;
   padding: 34px 4px 14px;
+  outline: none;
 }
+
+.stall { display: grid; justify-items: center; align-content: start; gap: 8px }
+.send-back { background: white; box-shadow: 0 0 0 1px #9bb887; font-size: 12px; scroll-margin-bottom: 180px }
 
 .candidate {
   display: grid;
@@ -60,4 +64,9 @@
 
 @media (max-width: 700px) {
   .figure { height: 124px }
+}
+
+/* A finger needs a larger target, with room between it and the creatures above and below. */
+@media (max-width: 700px), (pointer: coarse) {
+  .send-back { min-height: 44px; margin-bottom: 4px; padding-inline: 14px }
 }

@@ -9,8 +9,28 @@ import ./genome_figure { GenomeFigure }
 import ./walker { Portrait }
 
 pub view Paddock() {
-  <div class="paddock" role="group" aria-label="Paddock">
-    for breeder in game.notebook.stock { <Candidate breeder={breeder}/> }
+  // The focus stays with the neighbor, so that the student keeps their place among many spares.
+  fn send_back(id: Int) {
+    game.send_back(id)
+    neighbor = game.paddock.first_where(it => it.id > id) else game.paddock.last() else return
+    Window.focus("creature-{neighbor.id}")
+  }
+
+  <div class="paddock" role="group" aria-label="Paddock" tabindex="-1">
+    for breeder in game.paddock {
+      <div class="stall">
+        <Candidate breeder={breeder}/>
+        if breeder.brood is not none and not game.is_over {
+          <button
+            class="small send-back"
+            aria-label="Send {name_of(breeder.id)} back"
+            on.click={send_back(breeder.id)}
+          >
+            "Send back"
+          </button>
+        }
+      </div>
+    }
   </div>
 }
 
@@ -19,6 +39,7 @@ view Candidate(breeder: Breeder) {
 
   <button
     class="plain candidate"
+    id="creature-{breeder.id}"
     aria-label={name_of(breeder.id)}
     aria-description="{origin(breeder)}. It {describe(breeder.gait)}."
     aria-pressed={@is_picked}

@@ -49,7 +49,7 @@ fn sum_of(pens: [Pen]) -> Text {
 }
 
 view PenCard(brood: Int, pen: Pen) {
-  live kept = game.notebook.stock.count(it => it.brood == brood and it.gait == pen.gait)
+  live kept = game.paddock.count(it => it.brood == brood and it.gait == pen.gait)
 
   <li class="pen">
     <Portrait class="inmate" gait={pen.gait} look={pen.gait.bits}/>
