@@ -25,6 +25,21 @@ pub spec fn has_whole_pedigree(notebook: Notebook) -> Bool {
 
 pub fn Notebook.paddock(self) -> List<Breeder> { @stock.filter(it => not it.is_sent_back) }
 
+// If just one creature is marked as sent back, the paddock is the same but for that one.
+pub proof fn only_one_leaves(was: [Breeder], now: [Breeder], id: Int) {
+  require now.size == was.size
+  require every i, breeder in was {
+    if breeder.id == id { now[i].is_sent_back } else { now[i] == breeder }
+  }
+
+  claim now.filter(it => not it.is_sent_back)
+    == was.filter(it => not it.is_sent_back).filter(it => it.id != id)
+
+  if was.size > 0 {
+    only_one_leaves(was[..was.size - 1], now[..now.size - 1], id)
+  }
+}
+
 // The creatures are hermaphrodites, so it makes no difference which parent is which.
 pub fn Cross.is_between(self, a: Int, b: Int) -> Bool {
   claim result == (min(@mother, @father) == min(a, b) and max(@mother, @father) == max(a, b))

@@ -17,8 +17,8 @@ pub fn plan(notebook: Notebook, broods_left: Int) -> Plan {
   claim if result is :breed_hybrid(_) { broods_left >= 2 }
 
   // The student is never told to cross a creature that has been sent back.
-  claim if result is :run(cross) {
-    not notebook.stock[cross.hybrid].is_sent_back and not notebook.stock[cross.tester].is_sent_back
+  claim if result is :run(cross) and every id, breeder in notebook.stock { breeder.id == id } {
+    is_among(notebook.paddock(), cross.hybrid) and is_among(notebook.paddock(), cross.tester)
   }
 
   widened = with_one_from_each_pen(notebook)
@@ -44,8 +44,17 @@ pub fn plan(notebook: Notebook, broods_left: Int) -> Plan {
   }
 }
 
+spec fn is_among(breeders: [Breeder], id: Int) -> Bool {
+  any it in breeders { it.id == id }
+}
+
 // These stand in for any that were sent back, too, since nothing seen tells penmates apart.
 fn with_one_from_each_pen(notebook: Notebook) -> Notebook {
+  claim notebook.stock.is_prefix_of(result.stock)
+  claim every id in notebook.stock.size..result.stock.size {
+    result.stock[id].id == id and result.stock[id].brood is not none
+  }
+
   var stock = notebook.stock
   for brood, cross in notebook.crosses {
     for pen in tally(cross.seen) {
@@ -58,6 +67,10 @@ fn with_one_from_each_pen(notebook: Notebook) -> Notebook {
 
 // Those between the earliest creatures come first, so a tie goes to the ones already kept.
 fn possible_test_crosses(paddock: [Breeder], known: Deductions) -> List<TestCross> {
+  claim every cross in result {
+    is_among(paddock, cross.hybrid) and is_among(paddock, cross.tester)
+  }
+
   var found = List<TestCross>()
   for place, later in paddock {
     for earlier in paddock[..place] { found.extend(test_crosses(known, earlier.id, later.id)) }

@@ -6,7 +6,7 @@ import ./deduction { deduce }
 import ./genes { Gait }
 import ./heredity { Genome, true_breeding }
 import ./level { Level }
-import ./notebook { Breeder, Cross, Notebook, has_whole_pedigree }
+import ./notebook { Breeder, Cross, Notebook, has_whole_pedigree, only_one_leaves }
 import ./species { Species, random_species }
 
 pub const last_number = 9999
@@ -289,6 +289,15 @@ pub fn Study.send_back(edit self, id: Int) -> Bool {
     identical(self, old self)
   }
 
+  // Just that one leaves the paddock, and the others keep their ids and their order.
+  claim if result {
+    @notebook().paddock() == (old @notebook().paddock()).filter(it => it.id != id)
+  } by {
+    if result {
+      only_one_leaves(old @notebook().stock, @notebook().stock, id)
+    }
+  }
+
   if @answer is not none or not @is_in_paddock(id) or @stock[id].birth is none { return false }
   @stock[id].is_sent_back = true
   true
@@ -355,6 +364,18 @@ pub fn Study.notebook(self) -> Notebook {
   }
 
   Notebook { stock, crosses }
+}
+
+// The paddock is in order of id, and so has nobody twice. It lacks only those that were sent back.
+pub proof fn paddock_has_each_once(study: Study) {
+  spec paddock = study.notebook().paddock()
+  claim every later in 0..paddock.size {
+    every earlier in 0..later { paddock[earlier].id < paddock[later].id }
+  }
+
+  claim every id, resident in study.stock {
+    resident.is_sent_back == every breeder in paddock { breeder.id != id }
+  }
 }
 
 // Whether two studies have the same family ties, and the same walks in the paddock and the pens.
