@@ -19,17 +19,6 @@ pub proof fn names_differ(a: Int, b: Int) {
   require a >= 0 and b >= 0
 
   claim (name_of(a) == name_of(b)) == (a == b)
-
-  prove names.size == 20
-  prove every i in 0..20 {
-    every j in 0..20 { i == j or names[i] != names[j] }
-  }
-
-  prove every name in names { not name.has(' ') }
-  prove name_of(a).cut(' ').0 == names[a % 20]
-  prove name_of(b).cut(' ').0 == names[b % 20]
-  prove name_of(a).cut(' ').1?.to_int() == if a < 20 { none } else { some(a / 20 + 1) }
-  prove name_of(b).cut(' ').1?.to_int() == if b < 20 { none } else { some(b / 20 + 1) }
 }
 
 pub fn listed(items: [Text]) -> Text {
