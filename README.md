@@ -24,22 +24,24 @@ There are three levels, whose founders call for different plans. A level and a n
 |-|-|-|
 | Every offspring gets exactly one copy of each gene from each parent. | Each offspring has a chromosome from each of the two chosen parents, and each gene on it is one of that parent's two copies. Its walk shows the dominant form wherever its copies differ, and never a form that neither parent carries. | Each copy is passed on half the time, and crossovers come as often as the map says. |
 | A creature that you keep is the offspring that it was. | It comes from the brood and the pen that were asked for, and has that offspring's own genome. Keeping succeeds just when no answer is in and the pen has one that isn't in the paddock. Founders are purebred, and nobody is their own ancestor. | The buttons ask for the right brood and pen. |
-| Sending a creature back takes just that one out of the paddock. | It succeeds just for a kept creature that's in the paddock, before the answer is in. The others keep their ids, which give them their names, and their order, and no brood changes. One that's been sent back can't be crossed, and the adviser's plan never says to. A pen gives back the earliest of those that were sent to it, with its old id, before any that's new. | The button is on the right creatures, sends back its own, and is easy to tap at 390 pixels. The picks, the focus, the message, the coats, reloads, two tabs and older saves. When the adviser says to keep one, the pen has one to keep. |
-| Nobody is in the paddock twice, and no two creatures share a name. | No offspring has two ids, and an id never passes to another creature. The paddock has everyone who hasn't been sent back, once each and in order of id. Different ids have different names. | The page shows that paddock, with those names. |
+| Sending a creature back takes just that one out of the paddock. | It succeeds just for a kept creature that's in the paddock, before the answer is in. The others keep their names and their order, and no brood changes. One that's been sent back can't be crossed, and the adviser's plan never says to. Those sent back to a pen come out before any that's new, in their old paddock order and with their old names. | The button is on the right creatures, sends back its own, and is easy to tap at 390 pixels. The picks, the focus, the message and the coats. When the adviser says to keep one, the pen has one to keep. |
+| Nobody is in the paddock twice, and no two creatures share a name. | Each founder and each kept offspring has one name, which no other creature in the study has or is later given. The paddock has all of them but those that were sent back, once each, in the order that they first joined it. | The page shows that paddock, with those names. |
 | The puzzle doesn't change as you play. | No move changes the hidden species, or changes or loses a creature or an offspring. A cross only adds one unsorted brood, sorting only moves the line on, keeping and sending back only move one creature, and only handing in sets the answer. | A level and a number give the same puzzle from one version to the next. |
-| The tallies always add up to the brood. | At any point in a parade, the pens and those still waiting add up to the brood. No walk has two pens, and each pen's count is right. Each pair that was crossed has one pool, with all of their sorted offspring and nobody else's. Whichever genes you count by, each offspring is counted once, in the row for its walk. | The sheet shows the pool and the genes that you chose, and each row's percentage. |
-| The rarest combinations betray the middle gene. | Of three genes, the adviser picks the one with the fewest lone swaps, or none for a tie. It finds a close call just when that one leads by 1 to 3. Each arc adds up the crosses that were found to test its pair, and is rounded to the nearest percent. The same test crosses are found whichever parent you pick first. A kept creature's label is true of every genome that was deduced for it. | Counting the swaps, deducing the genomes, finding the test crosses, and the adviser's wording. In random studies, the deductions and the arcs agree with the hidden genomes, and no test cross among the founders and their young is overlooked. |
-| Every sorted offspring is in exactly one class. | Two, three or four genes make 2, 4 or 8 classes, and any walk is in exactly one. Each class counts just the offspring with its two walks. The observed numbers add up to the offspring, and so do the expected ones. Each expected number is what independent crossovers in the drawn gaps would give, and is rounded to the nearest tenth. | Each class's crossovers and the order of the classes, which match a plain model for every order and every choice of genes. The worksheet is given the right cross, hybrid and map, and shows its totals. |
-| A gap is judged by its own count. | A gap's count is the same as its arc's. It's not measured just when nothing was counted, and otherwise fits just when it's in its range, which always includes the arc's percentage. The results have the gaps just when the order is right, each with its true width and the reason that the rules below give. At least one of them is marked just when the rosette for spacing is missed, and nobody who copied an arc is told that they strayed. | The range is Wilson's, for every count out of up to 350. |
+| The tallies always add up to the brood. | At any point in a parade, the pens and those still waiting add up to the brood. No walk has two pens, and each pen's count is right. Each pair that was crossed has one tally, with all of their sorted offspring and nobody else's. Whichever genes you count by, each offspring is counted once, in the row for its walk. | The page shows the tally for the pair and the genes that you chose, with each row's percentage. |
+| The rarest combinations betray the middle gene. | Of three genes, the adviser picks the one that was swapped alone least often, or none for a tie. It finds a close call just when that count is 1 to 3 below the next. Each arc on the map adds up the test crosses that were found for its two genes, and is rounded to the nearest percent. The same test crosses are found whichever parent you pick first. A label such as "2-gene hybrid" is true of every genome that the adviser thinks the creature could have. | Counting the swaps, working out those genomes, finding the test crosses, and the adviser's wording. In random studies, the deductions and the arcs agree with the hidden genomes, and no test cross among the founders and their young is overlooked. |
+| Every sorted offspring is in exactly one class. | On the worksheet, two, three or four genes make 2, 4 or 8 classes, and any walk is in exactly one. Each class counts just the offspring with its two walks. The observed numbers add up to the offspring, and so do the expected ones before they're rounded. Each expected number is what independent crossovers in the drawn gaps would give, and is rounded to the nearest tenth. | Each class's crossovers and the order of the classes, which match a plain model for every order and every choice of genes. The worksheet is given the right cross, hybrid and map, and shows its totals. |
+| A gap is judged by its own count. | A gap's count is the same as its arc's. With nothing counted, the gap is "not measured". Otherwise it "fits" just when it's in its range, which always includes the arc's percentage. The results list the gaps just when the order is right, each with its true width and the reason that the rules below give. At least one of them is marked just when the rosette for spacing is missed, and nobody who copied an arc is told that they strayed. | How wide the range is. It matches the 95% Wilson interval for every count out of up to 350. |
 | A reversed map counts as correct. | An order is marked right just when it's the true one or its reverse. Reversing an answer never changes a mark, and the true answer reversed wins all three. Nor does it change a class's observed or expected number, or a gap's range, verdict or reason. Every order has exactly one rating, which it shares with its reverse, and the results always find it. | The ratings add up to 100%, with the likeliest first. |
-| The adviser uses only the offspring that you've seen. | Two studies with the same family ties, the same creatures sent back, and the same walks in the paddock and the pens, have the same notebook, whatever their maps, genomes and unsorted offspring are. The hints, forecasts, readings, arcs and ratings that are made from it are the same too, given as many broods left. So are the classes, ranges and verdicts, given the same drawn map. For the views, see below. | Two such studies show the same text everywhere but at the gate, before, during and after a parade, even if they differ in a dominant form that no brood has shown. The ratings match a plain model for test crosses, and in simulated studies are right about as often as they say. |
+| The adviser uses only the offspring that you've seen. | If you've made the same moves and seen the same walks in two studies, with as many broods left, the adviser has the same hints, comments, arcs and ratings for both. That holds whatever their true maps, genomes and unsorted offspring are. With the same drawn map, the classes, ranges and verdicts are the same too. For what the page shows, see "Checked by the compiler" below. | Two such studies show the same text everywhere but at the gate, before, during and after a parade, even if they differ in a dominant form that no brood has shown. The ratings match a plain model for test crosses. Over many simulated studies they're right about as often as they say, but one can be far out if a parent's genome is uncertain. |
 | The broods are limited, and you get one answer. | A study never has more broods than its level allows. Two creatures can be crossed just when a brood is left, the last one is sorted, and no answer is in. No answer is taken during a parade, a second can't replace the first, and nothing is bred, kept or sent back after it. The adviser never asks for a new hybrid when no brood would be left to test it. | Nothing is handed in if another tab changes the puzzle, the broods or the answer while you're confirming. The adviser's plan can be followed, learns something from the last brood, and finds the true order in at least 47 of each level's first 50 studies. |
 
-**Where the proofs stop.** They're about the rules and the adviser's functions. Nothing that the page draws is proved, and nor is what a click passes to the rules. Page tests read back the paddock, the pens, the tally, the worksheet, the map, the ranges, the ratings and the results, and the animations were checked only by eye, in still pictures. The arcs' labels are measured in Chromium at 390 and 1280 pixels, for six extreme maps, and another test finds that no slider's setting moves them. A proof says nothing of a call that panics. It's proved that no study's notebook makes `deduce` panic, but that's only tested of the rest of the adviser.
+**Where the proofs stop.** They're about the rules and the adviser's functions. Nothing that the page draws is proved, and nor is what a click passes to the rules. Page tests read back the paddock, the pens, the tally, the worksheet, the map, the ranges, the ratings and the results, and the animations were checked only by eye, in still pictures. The arcs' labels are measured in Chromium at 390 and 1280 pixels, for six extreme maps, and another test finds that no slider's setting moves them. A proof says nothing of code that stops with an error. Working out the creatures' possible genomes is proved never to, but the rest of the adviser is only tested for that.
+
+**Saving isn't proved.** Reloads, older saves and two tabs that take turns are only tested. If the page is open in a second tab, even an idle one, a move that you make during a parade is now and then lost without warning (see REVIEWS.md).
 
 **Checked by the compiler.** Only the gate's two views, Parade and Sorter, can read the unsorted line, however indirectly (the claims in app.stet). Only game.stet can read the save or call a study's functions, and only the paddock and the page's top view, which hands it to the results, can read the truth (package.stet). That wouldn't stop those views from passing on what they see, or a new function of Study from giving out a secret through game.stet. Only the tests in secrets.tests look for that.
 
-**Checked as the page runs.** A save is tested against Study's and Brood's claims whenever it's read. One whose family history couldn't have happened gives way to a fresh study. It isn't compared with the puzzle that its number deals, so a consistent forgery is accepted.
+**Checked as the page runs.** A save is tested against Study's and Brood's claims whenever it's read. One that's damaged, or whose family history couldn't have happened, gives way to a fresh study with no message. It isn't compared with the puzzle that its number deals, so a consistent forgery is accepted.
 
 ## Sending a creature back
 
