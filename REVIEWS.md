@@ -32,3 +32,29 @@ One bug was found. Everything was tried on the built page, in Chromium.
 - A save from the build before "Send back", a reload in a parade, and full storage, which the page reports.
 - Odd study numbers, a double click on "Cross" and on "Hand it in", sending back by keyboard, and dragging a gene and a slider during a parade.
 - No arc runs through another's label, for three extreme maps at seven widths from 320 to 1280 pixels.
+
+## 2027-01-08, a second review, of 4c42453
+
+One more bug was found, a smaller one. The code hasn't changed since the review above, so its findings stand, and weren't tried again. Everything was tried on the built page, in Chromium.
+
+### Bug: repeating one test cross makes the adviser too sure of where an untested gene lies
+
+- **Input.** In Doctoral thesis no. 52, cross Agatha × Enid, keep Gladys, and cross Gladys × Agatha six times, though the adviser suggests Clement. Sort each brood fully. Every parent's genome is certain, and all 300 of those offspring hop, so hop is never tested. Rate swivel–hop–shuffle–bow and the true hop–swivel–shuffle–bow, and hand in the first.
+- **Right answer.** The counts can hardly tell these two apart. With every gap from 5 to 40 equally likely, they get 24% and 30%, and with gaps from 6 to 32, they get 27% and 28%. So the results should say "It would have taken more test crosses to tell." README.md says that ratings are right about as often as they say, and warns only of uncertain genomes.
+- **What it did.** It gave the wrong order 63%, and the true one 15%. The wrong one rose from 35% as the broods went by, while swivel and shuffle went on parting 26% to 28% of the time. The results said "You read the evidence well, and chance misled us both." But chance didn't: the arcs of 26% and 21% are for true gaps of 27 and 19.
+- **How often.** Theses 1 to 300 were played that way, with a four-gene hybrid and one mate. In 81, the favorite was rated from 50% to 75%, and 59% on average. It was right in 27 of them, or 33%. The three favorites over 75% were right. Studies that followed the adviser's plan didn't show this.
+
+### For the owner to decide
+
+1. **A browser that's killed loses the latest broods, with no message.** In First practical no. 314, breed three broods, kill Chromium 2 or 20 seconds later, and open the page again. It's back at 5 broods left. Nothing was lost after 70 seconds, or when the browser was closed properly. README.md says only that the study is saved.
+2. **The adviser says to look for a walk that isn't there.** In Doctoral thesis no. 52, cross Agatha × Enid, and keep Gladys. It says to find "the mate with the most recessive forms", and to "look for the very opposite walk". That would be fully recessive, and the level has no such founder. When its plan was followed, the opposite was missing in all 73 theses, and for 46 of the 183 such hints in field trips. One of the most recessive mates always made a test cross.
+
+### Tried, and found right
+
+- The adviser's plan, followed by its words in 218 studies, and mixed with random moves in 211, at all three levels. Each step could be taken, and the test crosses and hybrids that it forecast agreed with the hidden genomes. Of 352 favorites rated over 90%, 351 were right.
+- In 987 studies, each copy was passed on half the time, and crossovers came as often as the true maps say.
+- All 16 walks have the right animations, and the right poses under "Hold still". Reduced motion stops them, and the page can be read in dark mode and in high contrast.
+- A study played by keyboard from the first cross to the results, a canceled move of a gene, and dragging a gene by touch.
+- Blocked storage, which the page reports and plays on without. A tab that comes back by Back, or from being frozen, catches up with another tab's moves.
+- Six generations of uncertain genomes, with 308 in the paddock and the ratings showing. The slowest move that was timed took 0.6 seconds, and a reload took 1.8.
+- What's under the pointer after "Keep one", "Cross" and the end of a parade, at 11 window sizes. The page shifts, so a second press can miss, pick a creature or reach "Sort the rest for me", but it never reached "Cross".
