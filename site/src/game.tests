@@ -1,5 +1,5 @@
 import json
-import test_tabs { BrowserTab, css, open_tab, wait }
+import test_tabs { BrowserTab, css, open_blank_tab, open_tab, wait }
 import ./player { breed_hybrid, open_study, run_test_crosses }
 import ./rules/genes { no_genes }
 
@@ -21,6 +21,56 @@ test "two tabs that run one parade sort each offspring once" {
   for tab in [first, second] {
     expect tab.texts(css(".pen .count")) == ["50"] and tab.is_visible("4 broods left")
   }
+}
+
+fn all_stored(tab: BrowserTab) -> Map<Text, Text?> {
+  Map.of(tab.stored_keys(:local), key => (key, tab.stored(:local, key)))
+}
+
+// Tabs hear of each other's saves a little late, but a test's tabs hear at once. So the idle tab is
+// in another browser here, and what it saves in the next second only arrives after the move.
+fn race_with_idle_tab(tab: BrowserTab, move: fn()) {
+  before = all_stored(tab)
+  idle = open_blank_tab(browser: "idle")
+  for key, text in before { idle.store(:local, key, text) }
+  idle.visit("/")
+  wait(1s)
+  after = all_stored(idle)
+  idle.close()
+
+  move()
+  for key, text in after {
+    if text != (before.get(key) else none) { tab.store(:local, key, text) }
+  }
+}
+
+// Basil and Clement's young are all alike, so their parade runs by itself once they have a pen.
+fn start_running_parade() -> BrowserTab {
+  tab = open_tab("/")
+  tab.click("New study")
+  tab.type("Study number", "314")
+  tab.click("Begin")
+  player.cross(tab, "Basil", "Clement")
+  for target in ["shuffles", "bows", "Open a pen"] { tab.click(target) }
+  tab
+}
+
+test "an idle tab doesn't undo a keep that's made during a parade" {
+  tab = start_running_parade()
+  race_with_idle_tab(tab, () => tab.click(css(".pen button")))
+  tab.reload()
+  wait(10s)
+  expect tab.texts(css(".candidate strong"))[6..] == ["Gladys"]
+}
+
+test "the parade goes on in the tab that's left when the other is closed" {
+  first = start_running_parade()
+  second = open_tab("/")
+  wait(1s)
+  first.close()
+  expect second.count(css(".parade")) == 1
+  wait(10s)
+  expect second.texts(css(".pen .count")) == ["50"] and second.is_visible("4 broods left")
 }
 
 test "a parent is let go when another tab starts a study that doesn't have it" {
