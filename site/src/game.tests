@@ -1,6 +1,6 @@
 import json
 import test_tabs { BrowserTab, css, open_blank_tab, open_tab, wait }
-import ./player { breed_hybrid, open_study, run_test_crosses }
+import ./player { breed_hybrid, open_314, open_study, run_test_crosses }
 import ./rules/genes { no_genes }
 
 with test_tabs
@@ -28,20 +28,16 @@ fn all_stored(tab: BrowserTab) -> Map<Text, Text?> {
 }
 
 // Tabs hear of each other's saves a little late, but a test's tabs hear at once. So the idle tab is
-// in another browser here, and what it saves in the next second only arrives after the move.
-fn race_with_idle_tab(tab: BrowserTab, move: fn()) {
+// in another browser here. This gives what it saves in the next second, for the test to deliver.
+fn saves_of_idle_twin(tab: BrowserTab) -> List<(Text, Text?)> {
   before = all_stored(tab)
   idle = open_blank_tab(browser: "idle")
   for key, text in before { idle.store(:local, key, text) }
   idle.visit("/")
   wait(1s)
-  after = all_stored(idle)
+  saves = all_stored(idle).map((key, text) => (key, text))
   idle.close()
-
-  move()
-  for key, text in after {
-    if text != (before.get(key) else none) { tab.store(:local, key, text) }
-  }
+  saves.filter(((key, text)) => text != (before.get(key) else none))
 }
 
 // Basil and Clement's young are all alike, so their parade runs by itself once they have a pen.
@@ -57,10 +53,49 @@ fn start_running_parade() -> BrowserTab {
 
 test "an idle tab doesn't undo a keep that's made during a parade" {
   tab = start_running_parade()
-  race_with_idle_tab(tab, () => tab.click(css(".pen button")))
+  late_saves = saves_of_idle_twin(tab)
+  tab.click(css(".pen button"))
+  for (key, text) in late_saves { tab.store(:local, key, text) }
   tab.reload()
   wait(10s)
   expect tab.texts(css(".candidate strong"))[6..] == ["Gladys"]
+}
+
+type ParadeMove = keep | hurry | sort_rest | cross | send_back | rename | respace | rate | new_study
+type Waiting = Int where 5 <= it <= 40
+
+test "whatever move is made during a parade, an idle tab's late save changes nothing" (
+  waiting: Waiting,
+) {
+  set_time_limit(120s)
+  tab = open_314(1, waiting: waiting)
+  (late_saves, move) = (saves_of_idle_twin(tab), each(ParadeMove.all))
+  match move {
+    :keep => tab.click(css(".pen:first-child button"))
+    :hurry => tab.click("Hurry")
+    :sort_rest => tab.click("Sort the rest for me")
+    :cross => {
+      tab.click("Sort the rest for me")
+      player.cross(tab, "Basil", "Enid")
+    }
+    :send_back => for target in ["Sort the rest for me", "Send Gladys back"] { tab.click(target) }
+    :rename => tab.click("hops is dominant")
+    :respace => tab.type("Gap from hop to shuffle", "30")
+    :rate => tab.click("Rate this order")
+    :new_study => for target in ["New study", "Begin"] { tab.click(target) }
+  }
+
+  shown = tab.screen()
+  for (key, text) in late_saves { tab.store(:local, key, text) }
+  expect tab.screen() == shown
+
+  // The paddock is out of sight until the parade is over.
+  if tab.is_visible("Sort the rest for me") { tab.click("Sort the rest for me") }
+  expect tab.count(css(".send-back")) == match move {
+    :keep => 2
+    :send_back | :new_study => 0
+    else => 1
+  }
 }
 
 test "the parade goes on in the tab that's left when the other is closed" {
