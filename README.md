@@ -8,6 +8,8 @@ It's written in Stet, whose pages are experimental. This one has been tried only
     stet prove          # proves the claims
     stet test           # runs the tests, some of which need Chromium
 
+After `stet build`, `slow/two_windows.py site/tmp/site` plays 20 parades in two real windows, which takes two minutes.
+
 ## How to play
 
 1. **Pick two parents** on the lawn. Your adviser says what the cross would show before you spend a brood on it.
@@ -37,11 +39,16 @@ There are three levels, whose founders call for different plans. A level and a n
 
 **Where the proofs stop.** They're about the rules and the adviser's functions. Nothing that the page draws is proved, and nor is what a click passes to the rules. Page tests read back the paddock, the pens, the tally, the worksheet, the map, the ranges, the ratings and the results, and the animations were checked only by eye, in still pictures. The arcs' labels are measured in Chromium at 390 and 1280 pixels, for six extreme maps, and another test finds that no slider's setting moves them. A proof says nothing of code that stops with an error. Working out the creatures' possible genomes is proved never to, but the rest of the adviser is only tested for that.
 
-**Saving isn't proved.** Reloads, older saves and two tabs that take turns are only tested. If the page is open in a second tab, even an idle one, a move that you make during a parade is now and then lost without warning (see REVIEWS.md).
+**Saving isn't proved.** Reloads, older saves and two tabs are only tested, with an idle tab's saves arriving late after each kind of move. What's proved is that catching up with a parade's saved steps moves the line on to that point, and changes nothing else.
 
-**Checked by the compiler.** Only the gate's two views, Parade and Sorter, can read the unsorted line, however indirectly (the claims in app.stet). Only game.stet can read the save or call a study's functions, and only the paddock and the page's top view, which hands it to the results, can read the truth (package.stet). That wouldn't stop those views from passing on what they see, or a new function of Study from giving out a secret through game.stet. Only the tests in secrets.tests look for that.
+**Checked by the compiler.** Only the gate's two views, Parade and Sorter, can read the unsorted line, however indirectly (the claims in app.stet). Only game.stet can read the save or call a study's functions, and only the paddock and the page's top view, which hands it to the results, can read the truth (package.stet). That wouldn't stop those views from passing on what they see, or a new function of Study from giving out a secret through game.stet. Only the tests in secrets.tests look for that. The task that moves a parade on can't call either of the functions that save a move (game.stet).
 
 **Checked as the page runs.** A save is tested against Study's and Brood's claims whenever it's read. One that's damaged, or whose family history couldn't have happened, gives way to a fresh study with no message. It isn't compared with the puzzle that its number deals, so a consistent forgery is accepted.
+
+## Two tabs
+
+- **A tab that nobody is touching never undoes a move.** The steps that a parade takes by itself are saved apart from your moves, and they're all that such a tab saves. At worst, a tab that lags sets the parade back a few steps, and never to before your last move.
+- Every tab shows the study as it goes on. A parade carries on after a reload, and in any tab that's left open.
 
 ## Sending a creature back
 

@@ -13,18 +13,39 @@ import ./rules/study { Study, StudyNumber, last_number }
 import ./rules/tally { tally }
 import ./words { name_of }
 
-data Progress is Json { study: Study, draft: Draft = Draft {} }
+// `parade` is drawn at random for each cross, so it differs even between two tries at one puzzle.
+data Progress is Json { study: Study, draft: Draft = Draft {}, parade: Int = 0 }
+
+// How far a parade has got by itself. A browser has no lock on its storage, so a tab can save over
+// a move that it hasn't yet heard of. This is saved apart, so that an idle tab never does.
+data Headway is Json { parade: Int = 0, sorted: Int = 0 }
+
+fn Progress.caught_up(take self, headway: Headway) -> Progress {
+  if headway.parade == @parade { @study.sort_up_to(headway.sorted) }
+  self
+}
 
 var first_visit = Progress { study: Study(:practical, random_number()) }
-live progress = storage.slot("progress", @first_visit, on.outside_change: drop_absent_parents())
+live last_move = storage.slot("progress", @first_visit, on.outside_change: drop_absent_parents())
+live headway = storage.slot("headway", Headway {}, shows_notice: false)
+live progress = @last_move.value.caught_up(@headway.value)
+
+// Makes one of the student's moves, and saves it along with the parade's headway.
+fn play<R: Owned>(move: pure fn(edit Progress) -> R) -> R {
+  so_far = @headway.value
+  @last_move.change(it => {
+    it = it.caught_up(so_far)
+    move(edit it)
+  })
+}
 
 // The study holds the secrets, so the views only get the parts of it that follow.
-live study = @progress.value.study
+live study = @progress.study
 
 pub live level = @study.level
 pub live number = @study.number
 pub live broods_left = @study.broods_left()
-pub live draft = @progress.value.draft
+pub live draft = @progress.draft
 pub live notebook = @study.notebook()
 pub live paddock = @notebook.paddock()
 pub live known = deduce(@notebook)
@@ -56,11 +77,11 @@ pub fn random_number() -> StudyNumber { 1 + Random.below(last_number) }
 
 // Without this, a reload before the first cross would deal different founders.
 task save_first_visit {
-  if @progress.found is none { @progress.set(@first_visit) }
+  if @last_move.found is none { @last_move.set(@first_visit) }
 }
 
 pub fn begin(level: Level, number: StudyNumber) {
-  @progress.set(Progress { study: Study(level, number) })
+  @last_move.set(Progress { study: Study(level, number) })
   @picked = []
 }
 
@@ -78,29 +99,34 @@ pub fn toggle_parent(id: Int) {
 // The parents are let go, so that a stray click can't spend a second brood on them.
 pub fn cross() {
   [mother, father] = @parents else return
-  @progress.change(it => it.study.cross(mother, father))
+  parade = 1 + Random.below(1 << 48)
+  play(it => {
+    it.study.cross(mother, father)
+    it.parade = parade
+  })
+
   @picked = []
 }
 
-pub fn sort_as(gait: Gait) -> Bool { @progress.change(it => it.study.sort_as(gait)) }
+pub fn sort_as(gait: Gait) -> Bool { play(it => it.study.sort_as(gait)) }
 
 pub fn hurry() {
-  @progress.change(it => {
+  play(it => {
     while it.study.sort_lookalike() {}
   })
 }
 
-pub fn sort_rest() { @progress.change(it => it.study.sort_rest()) }
+pub fn sort_rest() { play(it => it.study.sort_rest()) }
 
 // A creature is kept in order to breed, so it's picked as a parent straight away.
 pub fn keep(brood: Int, gait: Gait) {
-  id = @progress.change(it => it.study.keep(brood, gait)) else return
+  id = play(it => it.study.keep(brood, gait)) else return
   if not @parents.has(id) { toggle_parent(id) }
   toasts.show("{name_of(id)} has joined the paddock.", duration: 3s)
 }
 
 pub fn send_back(id: Int) {
-  if not @progress.change(it => it.study.send_back(id)) { return }
+  if not play(it => it.study.send_back(id)) { return }
   drop_absent_parents()
   toasts.show("{name_of(id)} has gone back to its pen.", duration: 3s)
 }
@@ -109,21 +135,30 @@ pub fn send_back(id: Int) {
 task march {
   run while @is_parading and not has_newcomer()
 
+  // This runs in tabs that nobody is touching.
+  claim never uses play
+  claim never uses begin
+
   loop {
     await sleep(@step_time)
-    _ = @progress.change(it => it.study.sort_lookalike())
+    shown = @progress
+    @headway.change(it => {
+      var latest = shown.caught_up(it)
+      _ = latest.study.sort_lookalike()
+      it = Headway { parade: latest.parade, sorted: latest.study.sorted() }
+    })
   }
 }
 
 pub fn name_dominant(gene: Gene, is_silly: Bool) {
-  @progress.change(it => it.draft.name_dominant(gene, is_silly))
+  play(it => it.draft.name_dominant(gene, is_silly))
 }
 
-pub fn set_order(order: Order) { @progress.change(it => it.draft.map.order = order) }
+pub fn set_order(order: Order) { play(it => it.draft.map.order = order) }
 
-pub fn set_gap(index: Int, gap: Gap) { @progress.change(it => it.draft.map.gaps[index] = gap) }
+pub fn set_gap(index: Int, gap: Gap) { play(it => it.draft.map.gaps[index] = gap) }
 
-pub fn put_forward() { @progress.change(it => it.draft.put_forward()) }
+pub fn put_forward() { play(it => it.draft.put_forward()) }
 
 // An answer, with the puzzle and the broods that it's for.
 pub type Entry { level: Level, number: StudyNumber, crosses: List<Cross>, answer: Species }
@@ -137,11 +172,11 @@ fn Progress.entry(self) -> Entry? {
   }
 }
 
-pub live entry = @progress.value.entry()
+pub live entry = @progress.entry()
 
 // This does nothing if another tab has changed the entry since the student was asked about it.
 pub fn hand_in(confirmed: Entry) {
-  @progress.change(it => {
+  play(it => {
     if it.entry() == confirmed { it.study.hand_in(confirmed.answer) }
   })
 }

@@ -40,13 +40,17 @@ fn saves_of_idle_twin(tab: BrowserTab) -> List<(Text, Text?)> {
   saves.filter(((key, text)) => text != (before.get(key) else none))
 }
 
-// Basil and Clement's young are all alike, so their parade runs by itself once they have a pen.
-fn start_running_parade() -> BrowserTab {
-  tab = open_tab("/")
+fn start_parade_of_314(tab: BrowserTab) {
   tab.click("New study")
   tab.type("Study number", "314")
   tab.click("Begin")
   player.cross(tab, "Basil", "Clement")
+}
+
+// Basil and Clement's young are all alike, so their parade runs by itself once they have a pen.
+fn start_running_parade() -> BrowserTab {
+  tab = open_tab("/")
+  start_parade_of_314(tab)
   for target in ["shuffles", "bows", "Open a pen"] { tab.click(target) }
   tab
 }
@@ -62,13 +66,10 @@ test "an idle tab doesn't undo a keep that's made during a parade" {
 }
 
 type ParadeMove = keep | hurry | sort_rest | cross | send_back | rename | respace | rate | new_study
-type Waiting = Int where 5 <= it <= 40
 
-test "whatever move is made during a parade, an idle tab's late save changes nothing" (
-  waiting: Waiting,
-) {
+test "whatever move is made during a parade, an idle tab's late save changes nothing" {
   set_time_limit(120s)
-  tab = open_314(1, waiting: waiting)
+  tab = open_314(1, waiting: each(5, 35))
   (late_saves, move) = (saves_of_idle_twin(tab), each(ParadeMove.all))
   match move {
     :keep => tab.click(css(".pen:first-child button"))
@@ -96,6 +97,24 @@ test "whatever move is made during a parade, an idle tab's late save changes not
     :send_back | :new_study => 0
     else => 1
   }
+}
+
+test "a second try at a puzzle doesn't take up the first one's parade" {
+  tab = start_running_parade()
+  late_saves = saves_of_idle_twin(tab)
+  start_parade_of_314(tab)
+  for (key, text) in late_saves { tab.store(:local, key, text) }
+  expect tab.is_visible("No. 1: a new walk!")
+}
+
+test "a parade that ended by itself stays so through a reload, and its study can be handed in" {
+  tab = start_running_parade()
+  player.name_dominant(tab, "hops, strides, faces front, bows")
+  wait(10s)
+  tab.reload()
+  expect tab.texts(css(".pen .count")) == ["50"]
+  player.hand_in(tab)
+  expect tab.has_text(css(".hindsight"), "the 50 offspring")
 }
 
 test "the parade goes on in the tab that's left when the other is closed" {
@@ -227,6 +246,14 @@ test "the study goes on when the browser can't save it" {
   player.cross(tab, "Dotty", "Enid")
   tab.click("Sort the rest for me")
   expect tab.texts(css(".pen .count")) == ["50"]
+}
+
+test "a parade runs by itself when the browser can't save it" {
+  tab = start_running_parade()
+  tab.set_storage_full(true)
+  wait(10s)
+  tab.click(css(".pen button"))
+  expect tab.texts(css(".pen .count")) == ["50"] and tab.is_visible("Send Gladys back")
 }
 
 test "clicking at random never breaks the page" {

@@ -216,6 +216,19 @@ pub fn Study.sort_lookalike(edit self) -> Bool {
   not @has_newcomer() and @sort_as(next)
 }
 
+// How many of the newest brood have passed the gate.
+pub fn Study.sorted(self) -> Int { @matings.last()?.brood.sorted else 0 }
+
+// Repeats sorting that was done on another copy of this study, until that many have passed.
+pub fn Study.sort_up_to(edit self, count: Int) {
+  // It only moves the line on, so however stale the count is, it undoes no move.
+  spec missing = if old @matings.is_empty() { 0 } else { min(count, brood_size) - old @sorted() }
+  claim has_only_sorted(old self, self, max(missing, 0))
+
+  if @matings.is_empty() { return }
+  for _ in @sorted()..min(count, brood_size) { @matings[@matings.size - 1].brood.sort_next() }
+}
+
 pub fn Study.sort_rest(edit self) {
   claim @queue().is_empty()
   claim has_only_sorted(old self, self, old @queue().size)
