@@ -39,6 +39,22 @@ pub fn open_test_crosses(
   tab
 }
 
+pub fn begin(level: Str, number: Int) -> BrowserTab {
+  tab = open_tab("/")
+  for target in ["New study", level] { tab.click(target) }
+  tab.type("Study number", "{number}")
+  tab.click("Begin")
+  tab
+}
+
+// Gladys, who's left picked, hops, strides, swivels and bows. She's a hybrid for all four genes.
+pub fn breed_hybrid_in_thesis_52() -> BrowserTab {
+  tab = begin("Doctoral thesis", 52)
+  cross(tab, "Agatha", "Enid")
+  for target in ["Sort the rest for me", css(".pen button")] { tab.click(target) }
+  tab
+}
+
 // In study number 314, Basil and Clement's young are hybrids for all four genes.
 pub fn open_314(count: Int, waiting: Int = 0) -> BrowserTab {
   open_test_crosses(314, (1, 2), count, waiting: waiting)

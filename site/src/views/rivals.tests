@@ -1,5 +1,8 @@
 import test_tabs { BrowserTab, css }
-import ../player { breed_hybrid, move_gene, open_study, run_test_crosses }
+import ../player {
+  breed_hybrid, breed_hybrid_in_thesis_52, cross, draw, hand_in, move_gene, name_dominant, open_314,
+  open_study, run_test_crosses,
+}
 
 with test_tabs
 
@@ -36,4 +39,35 @@ test "a map's reverse isn't its rival" {
   move_gene(tab, "Shuffle", "right right")
   move_gene(tab, "Swivel", "right")
   expect tab.is_visible("This order is rated") and rows(tab).size == 2
+}
+
+// Has an order rated, and expects the page to give it this percentage, but for rounding.
+fn expect_rating(tab: BrowserTab, order: Str, exact: F64) {
+  draw(tab, order.replace(" ", " 15 "))
+  tab.click("Rate this order")
+  shown = tab.texts(css(".drawn strong"))[0].replace("%", "").to_float() else panic("no number")
+  expect shown.is_near(exact, 0.7)
+}
+
+test "repeating one test cross doesn't settle where an untested gene lies" {
+  set_time_limit(120s)
+  tab = breed_hybrid_in_thesis_52()
+  tab.click("Gladys")
+  for _ in 0..6 {
+    cross(tab, "Gladys", "Agatha")
+    tab.click("Sort the rest for me")
+  }
+
+  expect_rating(tab, "hop swivel shuffle bow", 30.5)
+  expect_rating(tab, "swivel shuffle bow hop", 30.5)
+  expect_rating(tab, "swivel shuffle hop bow", 15.5)
+  expect_rating(tab, "swivel hop shuffle bow", 23.6)
+  name_dominant(tab, "hops, strides, swivels, bows")
+  hand_in(tab)
+  expect tab.has_text(css(".hindsight"), "It would have taken more test crosses to tell.")
+}
+
+test "more broods of a four-gene test cross make the adviser surer" {
+  (broods, exact) = each((1, 70.6), (4, 95.1))
+  expect_rating(open_314(broods), "swivel hop shuffle bow", exact)
 }
