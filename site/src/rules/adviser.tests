@@ -1,4 +1,7 @@
-import ./gene_map { is_same_order }
+import random
+import ./gene_map { Gap, GeneMap, is_same_order }
+import ./genes { Gait, all_sets }
+import ./heredity { Genome, conceive }
 import ./helpers { notebook_with, set, textbook_brood }
 import ./notebook { Breeder }
 
@@ -21,6 +24,8 @@ test "a textbook brood points to its order" {
   expect is_same_order(best.order, [:bow, :hop, :swivel, :shuffle]) and best.chance > 0.95
 }
 
+const whole_gaps = List.filled_by(36, i => F64(5 + i) / 100.0)
+
 // In a test cross each walk shows one gamete, so an order's likelihood needs no Punnett square.
 fn plain_likelihood(order: Order, gaits: [GeneSet]) -> F64 {
   var product = 1.0
@@ -30,9 +35,7 @@ fn plain_likelihood(order: Order, gaits: [GeneSet]) -> F64 {
       swapped.has(order[i]) != swapped.has(order[i + 1])
     })
 
-    product *= [0.06, 0.13, 0.21, 0.32].sum(r => {
-      r.pow(F64(parted)) * (1.0 - r).pow(F64(gaits.size - parted))
-    })
+    product *= whole_gaps.sum(r => { r.pow(F64(parted)) * (1.0 - r).pow(F64(gaits.size - parted)) })
   }
 
   product
@@ -43,8 +46,113 @@ test "the ratings for a test cross match a plain count of crossovers" (gaits: Li
   notebook.crosses[1].seen = gaits
   total = distinct_orders.sum(order => plain_likelihood(order, gaits))
   for rating in rate(notebook) {
-    expect (rating.chance - plain_likelihood(rating.order, gaits) / total).abs() < 1e-9
+    expect rating.chance.is_near(plain_likelihood(rating.order, gaits) / total, tolerance)
   }
+}
+
+// The students are promised 3 points. This leaves room for rounding, and for a sum of ratings.
+const tolerance = 0.005
+
+// The parents' true genomes, and how many of their young had each walk.
+type Family { mother: Genome, father: Genome, dominant: GeneSet, counts: List<Int> }
+
+// The chance of each chromosome that a parent can pass on, from the chance of each way to copy it.
+fn plain_gametes(parent: Genome, copyings: [F64]) -> List<(u8, F64)> {
+  var chances = [0.0; 16]
+  for from_paternal in u8(0)..16 {
+    bits = (parent.paternal.bits & from_paternal) | (parent.maternal.bits & ~from_paternal)
+    chances[bits] += copyings[from_paternal]
+  }
+
+  List.filled_by(16, bits => (u8(bits), chances[bits])).filter(it => it.1 > 0.0)
+}
+
+fn plain_log_likelihood(family: Family, order: Order, rates: [F64]) -> F64 {
+  var copyings = [0.5; 16], walks = [0.0; 16]
+  for from_paternal in u8(0)..16 {
+    for i, rate in rates {
+      parts = ((from_paternal & order[i].bit) == 0) != ((from_paternal & order[i + 1].bit) == 0)
+      copyings[from_paternal] *= if parts { rate } else { 1.0 - rate }
+    }
+  }
+
+  all_sperm = plain_gametes(family.father, copyings)
+  for (egg, egg_chance) in plain_gametes(family.mother, copyings) {
+    for (sperm, sperm_chance) in all_sperm {
+      walks[(egg & sperm) | ((egg ^ sperm) & family.dominant.bits)] += egg_chance * sperm_chance
+    }
+  }
+
+  var total = 0.0
+  for walk, count in family.counts {
+    if count > 0 { total += F64(count) * walks[walk].ln() }
+  }
+
+  total
+}
+
+// Tries every one of the 12 × 36³ maps, and gives the chances of distinct_orders.
+fn exact_chances(family: Family) -> List<F64> {
+  logs = distinct_orders.map(order => {
+    List.filled_by(36 * 36 * 36, i => {
+      rates = [whole_gaps[i / 36 / 36], whole_gaps[i / 36 % 36], whole_gaps[i % 36]]
+      plain_log_likelihood(family, order, rates)
+    })
+  })
+
+  largest = logs.flat_map(it => it).max() else panic("there are maps")
+  weights = logs.map(of_order => of_order.sum(it => (it - largest).exp()))
+  weights.map(it => it / weights.sum())
+}
+
+// Four founders make two hybrids, 4 and 5, and `mate` is crossed with the first of those.
+fn expect_exact_ratings(
+  founders: [Gait],
+  dominant: GeneSet,
+  mate: Int,
+  map: GeneMap,
+  offspring: Int,
+  seed: Int,
+) {
+  var rng = random.new(seed), notebook = Notebook { stock: [], crosses: [] }
+  var genomes = founders.map(gait => Genome { maternal: gait, paternal: gait })
+  for id, gait in founders { notebook.stock.push(Breeder { id, gait }) }
+  for brood, (mother, father) in [(0, 1), (2, 3)] {
+    hybrid = Genome { maternal: founders[mother], paternal: founders[father] }
+    genomes.push(hybrid)
+    notebook.stock.push(Breeder { id: 4 + brood, gait: hybrid.gait(dominant), brood })
+    notebook.crosses.push(Cross { mother, father, seen: List.filled(50, hybrid.gait(dominant)) })
+  }
+
+  var seen = List<Gait>()
+  for _ in 0..offspring {
+    seen.push(conceive(genomes[4], genomes[mate], map, edit rng).gait(dominant))
+  }
+
+  notebook.crosses.push(Cross { mother: 4, father: mate, seen })
+  counts = all_sets.map(walk => Int(seen.count(it => it == walk)))
+  exact = exact_chances(Family { mother: genomes[4], father: genomes[mate], dominant, counts })
+  ratings = rate(notebook)
+  for i, order in distinct_orders {
+    expect rating_of(order, ratings).chance.is_near(exact[i], tolerance)
+  }
+}
+
+// A mate may be a founder or a hybrid, and may hide some genes. The gaps include both extremes.
+test "with both parents' genomes certain, each rating is what trying every map gives" {
+  set_time_limit(120s)
+  seed = each(0..12)
+  var rng = random.new(seed)
+  dominant = all_sets[rng.below(16)]
+  first = all_sets[rng.below(16)]
+
+  // Two sets at random have one gene in four in common.
+  mostly_recessive = dominant.opposite().differences(all_sets[rng.below(16) & rng.below(16)])
+  founders = [first, first.opposite(), mostly_recessive, all_sets[rng.below(16)]]
+  gaps: List<Gap> =
+    List.filled_by(3, _ => [5, 40, rng.between(5, 40), rng.between(5, 40)][rng.below(4)])
+  map = GeneMap { order: distinct_orders[rng.below(12)], gaps }
+  expect_exact_ratings(founders, dominant, [2, 5][seed % 2], map, [300, 300, 60][seed % 3], seed)
 }
 
 test "a parent whose genome isn't known is read from its offspring" {
