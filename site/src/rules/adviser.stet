@@ -1,4 +1,5 @@
 // The adviser rates each gene order by how well it explains the offspring in the notebook.
+import ./all_gaps { Sampling, log_sum }
 import ./deduction { Deductions, deduce }
 import ./gene_map { Order, distinct_orders, each_order_is_listed_once, is_same_order }
 import ./genes { GeneSet }
@@ -7,9 +8,6 @@ import ./notebook { Cross, Notebook }
 import ./tally { Pen, tally }
 
 pub data Rating { order: Order, chance: F64 }
-
-// The adviser doesn't know how wide the gaps are, so tries each of these rates in each of them.
-const crossover_rates = [0.06, 0.13, 0.21, 0.32]
 
 // Where the parents' genomes aren't certain, only this many of the likeliest couples are weighed.
 const shortlist_size = 6
@@ -22,7 +20,10 @@ pub fn rate(notebook: Notebook) -> List<Rating> {
 
   known = deduce(notebook)
   evidence = notebook.pooled().map(cross => read_cross(cross, known))
-  rank(distinct_orders, distinct_orders.map(order => log_score(order, evidence)))
+
+  // Weighing several couples takes longer, and is only an estimate however finely it's done.
+  sampling = if evidence.all(it => it.couples.size == 1) { all_gaps.fine } else { all_gaps.coarse }
+  rank(distinct_orders, distinct_orders.map(order => log_score(order, evidence, sampling)))
 }
 
 fn rank(orders: [Order], scores: [F64]) -> List<Rating> {
@@ -80,26 +81,14 @@ fn average_meiosis() -> Odds {
   average
 }
 
-fn log_score(order: Order, evidence: [Evidence]) -> F64 {
-  var scores = List<F64>()
-  for left in crossover_rates {
-    for middle in crossover_rates {
-      for right in crossover_rates {
-        meiosis = meiosis_odds(order, [left, middle, right])
-        scores.push(evidence.sum(cross => cross.log_likelihood(meiosis)))
-      }
-    }
-  }
-
-  log_sum(scores)
+// The adviser doesn't know how wide the gaps are, so takes every width as equally likely.
+fn log_score(order: Order, evidence: [Evidence], sampling: Sampling) -> F64 {
+  sampling.log_total(rates => {
+    meiosis = meiosis_odds(order, rates)
+    evidence.sum(cross => cross.log_likelihood(meiosis))
+  })
 }
 
 fn Evidence.log_likelihood(self, meiosis: Odds) -> F64 {
   log_sum(@couples.map(couple => couple.log_likelihood(@pens, @dominant, meiosis)))
-}
-
-// Adds numbers that are given as logarithms, since the numbers themselves may be too small to hold.
-fn log_sum(logs: [F64]) -> F64 {
-  largest = logs.max() else panic("there's nothing to add up")
-  largest + logs.sum(it => (it - largest).exp()).ln()
 }

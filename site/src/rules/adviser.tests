@@ -92,11 +92,11 @@ fn plain_log_likelihood(family: Family, order: Order, rates: [F64]) -> F64 {
 }
 
 // Tries every one of the 12 × 36³ maps, and gives the chances of distinct_orders.
-fn exact_chances(family: Family) -> List<F64> {
+fn exact_chances(families: [Family]) -> List<F64> {
   logs = distinct_orders.map(order => {
     List.filled_by(36 * 36 * 36, i => {
       rates = [whole_gaps[i / 36 / 36], whole_gaps[i / 36 % 36], whole_gaps[i % 36]]
-      plain_log_likelihood(family, order, rates)
+      families.sum(family => plain_log_likelihood(family, order, rates))
     })
   })
 
@@ -105,11 +105,12 @@ fn exact_chances(family: Family) -> List<F64> {
   weights.map(it => it / weights.sum())
 }
 
-// Four founders make two hybrids, 4 and 5, and `mate` is crossed with the first of those.
+// Four founders make two hybrids, 4 and 5, and the first of those has that many young with the
+// mates.
 fn expect_exact_ratings(
   founders: [Gait],
   dominant: GeneSet,
-  mate: Int,
+  mates: [Int],
   map: GeneMap,
   offspring: Int,
   seed: Int,
@@ -124,14 +125,19 @@ fn expect_exact_ratings(
     notebook.crosses.push(Cross { mother, father, seen: List.filled(50, hybrid.gait(dominant)) })
   }
 
-  var seen = List<Gait>()
-  for _ in 0..offspring {
-    seen.push(conceive(genomes[4], genomes[mate], map, edit rng).gait(dominant))
+  var families = List<Family>()
+  for mate in mates {
+    var seen = List<Gait>()
+    for _ in 0..offspring / mates.size {
+      seen.push(conceive(genomes[4], genomes[mate], map, edit rng).gait(dominant))
+    }
+
+    counts = all_sets.map(walk => Int(seen.count(it => it == walk)))
+    families.push(Family { mother: genomes[4], father: genomes[mate], dominant, counts })
+    notebook.crosses.push(Cross { mother: 4, father: mate, seen })
   }
 
-  notebook.crosses.push(Cross { mother: 4, father: mate, seen })
-  counts = all_sets.map(walk => Int(seen.count(it => it == walk)))
-  exact = exact_chances(Family { mother: genomes[4], father: genomes[mate], dominant, counts })
+  exact = exact_chances(families)
   ratings = rate(notebook)
   for i, order in distinct_orders {
     expect rating_of(order, ratings).chance.is_near(exact[i], tolerance)
@@ -146,13 +152,14 @@ test "with both parents' genomes certain, each rating is what trying every map g
   dominant = all_sets[rng.below(16)]
   first = all_sets[rng.below(16)]
 
-  // Two sets at random have one gene in four in common.
+  // Each of its genes has the dominant form one time in four.
   mostly_recessive = dominant.opposite().differences(all_sets[rng.below(16) & rng.below(16)])
   founders = [first, first.opposite(), mostly_recessive, all_sets[rng.below(16)]]
   gaps: List<Gap> =
     List.filled_by(3, _ => [5, 40, rng.between(5, 40), rng.between(5, 40)][rng.below(4)])
   map = GeneMap { order: distinct_orders[rng.below(12)], gaps }
-  expect_exact_ratings(founders, dominant, [2, 5][seed % 2], map, [300, 300, 60][seed % 3], seed)
+  choices: List<List<Int>> = [[2], [5], [2, 3], [3, 5]]
+  expect_exact_ratings(founders, dominant, choices[seed % 4], map, [300, 300, 60][seed % 3], seed)
 }
 
 test "a parent whose genome isn't known is read from its offspring" {
