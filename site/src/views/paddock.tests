@@ -143,14 +143,19 @@ test "a tab that hasn't heard that a creature was sent back can't breed it, or l
   expect names(tab).size == if target == keep_hybrid { 9 } else { 8 }
 }
 
-test "on a phone, the button is large enough to tap, and clear of every creature" {
-  set_time_limit(120s)
-  saved = keep_three().stored(:local, "progress")
+// Opens the study that's in this tab on a phone, where nobody is picked.
+fn on_phone(desktop: BrowserTab) -> BrowserTab {
   tab = open_blank_tab(browser: "phone")
   tab.add_touch_screen()
   tab.resize(390, 800)
   tab.visit("/")
-  tab.store(:local, "progress", saved)
+  tab.store(:local, "progress", desktop.stored(:local, "progress"))
+  tab
+}
+
+test "on a phone, the button is large enough to tap, and clear of every creature" {
+  set_time_limit(120s)
+  tab = on_phone(keep_three())
   for _ in 0..2 { tab.tap(keep_hybrid) }
   buttons = tab.bounding_boxes(css(".send-back"))
   expect buttons.size == 5 and not tab.overflows_horizontally(css("html"))
@@ -169,4 +174,56 @@ test "on a phone, the button is large enough to tap, and clear of every creature
   tab.tap("Send Horace back")
   expect names(tab)[6..] == ["Gladys", "Ida", "Jasper", "Kitty"]
   expect picked(tab) == ["Jasper", "Kitty"]
+}
+
+// A place on the screen, in pixels from its top left corner.
+type Spot { x: F64, y: F64 }
+
+fn middle_of(tab: BrowserTab, target: Str) -> Spot {
+  box = tab.bounding_box(target)
+  Spot { x: box.x + box.width / 2.0, y: box.y + box.height / 2.0 }
+}
+
+// Brings the target's middle as near to that height as the page allows.
+fn scroll_to(tab: BrowserTab, target: Str, y: F64) -> Spot {
+  tab.scroll_by(css(".hint"), 0.0, middle_of(tab, target).y - y)
+  wait(1s)
+  middle_of(tab, target)
+}
+
+// Taps whatever is there by now.
+fn tap_at(tab: BrowserTab, spot: Spot) {
+  page = tab.bounding_box(css("body"))
+  tab.finger_down(css("body"), spot.x - page.x, spot.y - page.y)
+  tab.finger_up()
+}
+
+test "a second tap on Send back doesn't spend a brood on the cross that slides under it" {
+  set_time_limit(120s)
+  tab = on_phone(keep_three())
+  for name in ["Gladys", "Agatha"] { tab.tap(name) }
+  spot = scroll_to(tab, "Send Ida back", 400.0)
+  tap_at(tab, spot)
+  wait(600ms)
+  button = tab.bounding_box("Cross Gladys × Agatha")
+  expect button.y < spot.y < button.y + button.height
+  tap_at(tab, spot)
+  expect tab.is_visible("4 broods left") and names(tab) == founders + ["Gladys", "Horace"]
+  wait(2s)
+  tab.tap("Cross Gladys × Agatha")
+  expect tab.is_visible("3 broods left")
+}
+
+test "a second tap on Send back doesn't send back the neighbor, until a second has passed" {
+  set_time_limit(120s)
+  tab = on_phone(keep_three())
+  tab.tap(keep_hybrid)
+  spot = scroll_to(tab, "Send Horace back", 400.0)
+  tap_at(tab, spot)
+  wait(600ms)
+  tap_at(tab, spot)
+  expect names(tab) == founders + ["Gladys", "Ida", "Jasper"]
+  wait(450ms)
+  tap_at(tab, spot)
+  expect names(tab) == founders + ["Gladys", "Jasper"]
 }
