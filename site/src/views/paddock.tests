@@ -1,3 +1,4 @@
+import random
 import test_tabs { BoundingBox, BrowserTab, css, open_blank_tab, open_tab, wait }
 import ../player { breed_hybrid, hand_in, name_dominant, open_314 }
 
@@ -226,4 +227,28 @@ test "a second tap on Send back doesn't send back the neighbor, until a second h
   wait(450ms)
   tap_at(tab, spot)
   expect names(tab) == founders + ["Gladys", "Jasper"]
+}
+
+// The finger comes down again and again, a little off each time.
+test "whatever slides under the finger, tapping on for a second only sends back that one" {
+  set_time_limit(120s)
+  var rng = random.new(each(0..10))
+  desktop = open_314(0)
+  for _ in 0..1 + rng.below(6) { desktop.click(keep_hybrid) }
+  tab = on_phone(desktop)
+  for name in ["Agatha", "Basil"] { tab.tap(name) }
+
+  everyone = names(tab)
+  leaver = everyone[rng.between(6, everyone.size - 1)]
+  spot = scroll_to(tab, "Send {leaver} back", F64(rng.between(150, 550)))
+  tap_at(tab, spot)
+  for _ in 0..3 {
+    wait(300ms)
+    tap_at(tab, Spot {
+      x: spot.x + F64(rng.between(-15, 15)),
+      y: spot.y + F64(rng.between(-15, 15)),
+    })
+
+    expect tab.is_visible("4 broods left") and names(tab) == everyone.filter(it => it != leaver)
+  }
 }
