@@ -26,7 +26,7 @@ There are three levels, whose founders call for different plans. A level and a n
 |-|-|-|
 | Every offspring gets exactly one copy of each gene from each parent. | Each offspring has a chromosome from each of the two chosen parents, and each gene on it is one of that parent's two copies. Its walk shows the dominant form wherever its copies differ, and never a form that neither parent carries. | Each copy is passed on half the time, and crossovers come as often as the map says. |
 | A creature that you keep is the offspring that it was. | It comes from the brood and the pen that were asked for, and has that offspring's own genome. Keeping succeeds just when no answer is in and the pen has one that isn't in the paddock. Founders are purebred, and nobody is their own ancestor. | The buttons ask for the right brood and pen. |
-| Sending a creature back takes just that one out of the paddock. | It succeeds just for a kept creature that's in the paddock, before the answer is in. The others keep their names and their order, and no brood changes. One that's been sent back can't be crossed, and the adviser's plan never says to. Those sent back to a pen come out before any that's new, in their old paddock order and with their old names. | The button is on the right creatures, sends back its own, and is easy to tap at 390 pixels. The picks, the focus, the message and the coats. When the adviser says to keep one, the pen has one to keep. |
+| Sending a creature back takes just that one out of the paddock. | It succeeds just for a kept creature that's in the paddock, before the answer is in. The others keep their names and their order, and no brood changes. One that's been sent back can't be crossed, and the adviser's plan never says to. Those sent back to a pen come out before any that's new, in their old paddock order and with their old names. | The button is on the right creatures, sends back its own, and is easy to tap at 390 pixels. A second tap on that spot spends no brood and sends nobody else back. The picks, the focus, the message and the coats. When the adviser says to keep one, the pen has one to keep. |
 | Nobody is in the paddock twice, and no two creatures share a name. | Each founder and each kept offspring has one name, which no other creature in the study has or is later given. The paddock has all of them but those that were sent back, once each, in the order that they first joined it. | The page shows that paddock, with those names. |
 | The puzzle doesn't change as you play. | No move changes the hidden species, or changes or loses a creature or an offspring. A cross only adds one unsorted brood, sorting only moves the line on, keeping and sending back only move one creature, and only handing in sets the answer. | A level and a number give the same puzzle from one version to the next. |
 | The tallies always add up to the brood. | At any point in a parade, the pens and those still waiting add up to the brood. No walk has two pens, and each pen's count is right. Each pair that was crossed has one tally, with all of their sorted offspring and nobody else's. Whichever genes you count by, each offspring is counted once, in the row for its walk. | The page shows the tally for the pair and the genes that you chose, with each row's percentage. |
@@ -54,6 +54,7 @@ There are three levels, whose founders call for different plans. A level and a n
 
 - **Any kept creature can be sent back** to its pen until the answer is in, even one that has bred. A founder can't. It takes no confirmation and no brood, and lasts through a reload.
 - **Just that one leaves the paddock,** and the others keep their names and their order. It's no longer picked, in any tab, and any other pick stays. The focus goes to the creature that takes its place, or else to the last one.
+- **For one second after a tap on "Send back",** another tap within 44 pixels of that spot neither makes a cross nor sends anyone back. A tap elsewhere, a mouse and the keyboard don't have to wait.
 - **"Keep one"** brings out those that were sent back to that pen first, in their old paddock order. Each has its old name, coat and place, and is picked like any that's newly kept. One that's kept for the first time gets a new name, so nobody is in the paddock twice and no two creatures share a name.
 - **Its broods still count,** under its name. The adviser never suggests crossing it, and says to keep one from its pen if it's needed.
 - Once the answer is in, nobody is sent back or kept.

@@ -14,6 +14,11 @@ import ./views/results { Results }
 import ./views/sorter { Sorter }
 import ./views/stage { Stage }
 import ./views/tally_sheet { TallySheet }
+import ./views/taps
+
+// No button, wherever it is, lets a stray second tap spend a brood or send anyone back.
+claim before game.cross() { taps.is_stray returned false }
+claim before game.send_back(_) { taps.is_stray returned false }
 
 view Page() {
   // Only the gate sees an offspring before it's sorted, so nothing that the adviser says can depend

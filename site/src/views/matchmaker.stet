@@ -4,8 +4,10 @@ import ../game
 import ../hints
 import ../words { name_of }
 import ./professor { Professor }
+import ./taps
 
-fn start_parade() {
+fn start_parade(click: PointerEvent) {
+  if taps.is_stray(click) { return }
   game.cross()
   Window.scroll_into_view("stage")
 }
@@ -26,7 +28,7 @@ pub view Matchmaker() {
   <button
     class="primary"
     disabled={game.parents.size < 2 or not @has_broods}
-    on.click={start_parade()}
+    on.click={start_parade(event)}
   >
     <Icon name={icons.heart}/>
     match game.parents {

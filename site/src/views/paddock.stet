@@ -6,11 +6,14 @@ import ../rules/verdict { turned_like }
 import ../words { describe, name_of }
 import ./chips { Chips }
 import ./genome_figure { GenomeFigure }
+import ./taps
 import ./walker { Portrait }
 
 pub view Paddock() {
   // The focus stays with the neighbor, so that the student keeps their place among many spares.
-  fn send_back(id: Int) {
+  fn send_back(id: Int, click: PointerEvent) {
+    if taps.is_stray(click) { return }
+    taps.note_send_back(click)
     game.send_back(id)
     neighbor = game.paddock.first_where(it => it.id > id) else game.paddock.last() else return
     Window.focus("creature-{neighbor.id}")
@@ -24,7 +27,7 @@ pub view Paddock() {
           <button
             class="small send-back"
             aria-label="Send {name_of(breeder.id)} back"
-            on.click={send_back(breeder.id)}
+            on.click={send_back(breeder.id, event)}
           >
             "Send back"
           </button>

@@ -252,3 +252,17 @@ test "whatever slides under the finger, tapping on for a second only sends back 
     expect tab.is_visible("4 broods left") and names(tab) == everyone.filter(it => it != leaver)
   }
 }
+
+test "a tap somewhere else needn't wait, and doesn't free the first spot" {
+  set_time_limit(120s)
+  tab = on_phone(keep_three())
+  for _ in 0..3 { tab.tap(keep_hybrid) }
+  spot = scroll_to(tab, "Send Horace back", 400.0)
+  tap_at(tab, spot)
+  tap_at(tab, middle_of(tab, "Send Gladys back"))
+  wait(600ms)
+  tap_at(tab, spot)
+  expect names(tab) == founders + ["Ida", "Jasper", "Kitty", "Lionel"]
+  tab.press_in("Send Jasper back", "enter")
+  expect names(tab) == founders + ["Ida", "Kitty", "Lionel"]
+}
