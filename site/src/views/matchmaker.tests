@@ -1,6 +1,7 @@
 import test_tabs { BrowserTab, css }
 import ../player {
-  breed_hybrid, breed_two_hybrids, open_study, run_test_crosses, start_first_parade,
+  breed_hybrid, breed_hybrid_in_thesis_52, breed_two_hybrids, open_314, open_study,
+  run_test_crosses, start_first_parade,
 }
 
 with test_tabs
@@ -17,6 +18,12 @@ test "the adviser leads the student from the first brood to a test cross" {
   tab.click("Cross Gladys × Agatha")
   tab.click("Sort the rest for me")
   expect headline(tab) == "Rare walks take big numbers. I'd cross Gladys × Agatha next."
+}
+
+test "the adviser speaks of the very opposite walk only when somebody has it" {
+  opposite = "look for the very opposite walk"
+  expect not breed_hybrid_in_thesis_52().has_text(css(".hint"), opposite)
+  expect open_314(0).has_text(css(".hint"), opposite)
 }
 
 test "the adviser says what two founders would show" {
