@@ -35,6 +35,7 @@ There are three levels, whose founders call for different plans. A level and a n
 | A gap is judged by its own count. | A gap's count is the same as its arc's. With nothing counted, the gap is "not measured". Otherwise it "fits" just when it's in its range, which always includes the arc's percentage. The results list the gaps just when the order is right, each with its true width and the reason that the rules below give. At least one of them is marked just when the rosette for spacing is missed, and nobody who copied an arc is told that they strayed. | How wide the range is. It matches the 95% Wilson interval for every count out of up to 350. |
 | A reversed map counts as correct. | An order is marked right just when it's the true one or its reverse. Reversing an answer never changes a mark, and the true answer reversed wins all three. Nor does it change a class's observed or expected number, or a gap's range, verdict or reason. Every order has exactly one rating, which it shares with its reverse, and the results always find it. | The ratings add up to 100%, with the likeliest first. |
 | The adviser uses only the offspring that you've seen. | If you've made the same moves and seen the same walks in two studies, with as many broods left, the adviser has the same hints, comments, arcs and ratings for both. That holds whatever their true maps, genomes and unsorted offspring are. With the same drawn map, the classes, ranges and verdicts are the same too. For what the page shows, see "Checked by the compiler" below. | Two such studies show the same text everywhere but at the gate, before, during and after a parade, even if they differ in a dominant form that no brood has shown. With every parent's genome certain, the ratings are within half a point of a sum over every map, for test crosses, mates that hide genes and pairs of hybrids. Over many simulated studies they're right about as often as they say, but one can be far out if a parent's genome is uncertain. |
+| When the adviser says to look for a mate, there's one that fits. | The walk that's chosen for the hint belongs to a creature in the paddock. | The hint's words. In random studies somebody fits them, each that fits makes a test cross, and none is named. |
 | The broods are limited, and you get one answer. | A study never has more broods than its level allows. Two creatures can be crossed just when a brood is left, the last one is sorted, and no answer is in. No answer is taken during a parade, a second can't replace the first, and nothing is bred, kept or sent back after it. The adviser never asks for a new hybrid when no brood would be left to test it. | Nothing is handed in if another tab changes the puzzle, the broods or the answer while you're confirming. The adviser's plan can be followed, learns something from the last brood, and finds the true order in at least 47 of each level's first 50 studies. |
 
 **Where the proofs stop.** They're about the rules and the adviser's functions. Nothing that the page draws is proved, and nor is what a click passes to the rules. Page tests read back the paddock, the pens, the tally, the worksheet, the map, the ranges, the ratings and the results, and the animations were checked only by eye, in still pictures. The arcs' labels are measured in Chromium at 390 and 1280 pixels, for six extreme maps, and another test finds that no slider's setting moves them. A proof says nothing of code that stops with an error. Working out the creatures' possible genomes is proved never to, but the rest of the adviser is only tested for that.
@@ -58,6 +59,11 @@ There are three levels, whose founders call for different plans. A level and a n
 - **"Keep one"** brings out those that were sent back to that pen first, in their old paddock order. Each has its old name, coat and place, and is picked like any that's newly kept. One that's kept for the first time gets a new name, so nobody is in the paddock twice and no two creatures share a name.
 - **Its broods still count,** under its name. The adviser never suggests crossing it, and says to keep one from its pen if it's needed.
 - Once the answer is in, nobody is sent back or kept.
+
+## Finding a mate
+
+- **The first time that a hybrid is to be tested,** the adviser says what to look for, and doesn't name the mate. Somebody in the paddock fits its words, and each that fits makes a test cross with the hybrid.
+- It speaks of "the very opposite walk" just when a creature in the paddock has that and would make a test cross. Otherwise it describes a walk, move by move. It says "the most recessive forms" only of a walk that's known to be recessive in all four genes.
 
 ## Testing a map against the counts
 

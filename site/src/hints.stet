@@ -1,9 +1,9 @@
 // What the adviser says about choosing parents.
-import ./rules/deduction { Deductions }
+import ./rules/deduction { Deductions, deduce }
 import ./rules/genes { all_genes, no_genes }
 import ./rules/linkage { TestCross, test_crosses }
 import ./rules/notebook { Notebook }
-import ./rules/plan { plan }
+import ./rules/plan { plan, walk_of_mate }
 import ./words { describe, gene_names, name_of }
 
 pub data Hint { headline: Text, detail: Text }
@@ -51,10 +51,24 @@ fn suggest(cross: TestCross, notebook: Notebook) -> Hint {
       detail: "Or, if the tally below already tells you enough, draw your map.",
     }
   } else {
-    Hint {
-      headline: "Now find {hybrid} the mate with the most recessive forms.",
-      detail: "A hybrid shows the dominant forms, so look for the very opposite walk.",
-    }
+    describe_mate(cross, notebook)
+  }
+}
+
+fn describe_mate(cross: TestCross, notebook: Notebook) -> Hint {
+  (hybrid, walk) = (name_of(cross.hybrid), walk_of_mate(cross, notebook))
+  Hint {
+    headline: if deduce(notebook).recessive_genes(walk) == all_genes {
+      "Now find {hybrid} the mate with the most recessive forms."
+    } else {
+      "Now find {hybrid} a mate for a test cross."
+    },
+    detail: if walk == notebook.stock[cross.hybrid].gait.opposite() {
+      "A hybrid shows the dominant forms, so look for the very opposite walk."
+    } else {
+      "Look for one that {describe(walk)}. That walk is recessive in {gene_names(cross.genes)},"
+        + " where {hybrid} is a hybrid."
+    },
   }
 }
 

@@ -12,7 +12,7 @@ fn fits(mate: Breeder, words: Str, hybrid: Breeder, notebook: Notebook) -> Bool 
   is_outdone = notebook.paddock().any(it => known.recessive_genes(it.gait).count() > recessive)
   if words.contains("most recessive") and is_outdone { return false }
   if words.contains("very opposite") and mate.gait != hybrid.gait.opposite() { return false }
-  all_sets.all(walk => walk == mate.gait or not words.contains(describe(walk)))
+  all_sets.all(walk => walk == mate.gait or not words.contains("that {describe(walk)}"))
 }
 
 fn expect_findable_mate(notebook: Notebook, broods_left: Int) {

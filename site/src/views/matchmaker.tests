@@ -26,6 +26,18 @@ test "the adviser speaks of the very opposite walk only when somebody has it" {
   expect open_314(0).has_text(css(".hint"), opposite)
 }
 
+test "with no opposite, the adviser describes a walk that makes a test cross" {
+  tab = breed_hybrid_in_thesis_52()
+  walk = "hops, shuffles, faces front and stands tall"
+  expect headline(tab) == "Now find Gladys a mate for a test cross."
+  expect tab.texts(css(".hint span")) == [
+    "Look for one that {walk}. That walk is recessive in shuffle, swivel and bow, where Gladys is a hybrid.",
+  ]
+
+  tab.click(css(".candidate[aria-description$='It {walk}.']"))
+  expect headline(tab) == "A test cross for 3 of the 4 genes."
+}
+
 test "the adviser says what two founders would show" {
   tab = open_study()
   tab.click("Agatha")
