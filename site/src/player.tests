@@ -34,6 +34,10 @@ pub fn open_test_crosses(
   }
 
   while study.queue().size > waiting { _ = study.sort_as(study.queue()[0]) }
+  open_saved(study)
+}
+
+pub fn open_saved(study: Study) -> BrowserTab {
   tab = open_tab("/")
   tab.store(:local, "progress", "\{\"study\":{json.encode(study)}}")
   tab

@@ -1,8 +1,10 @@
 import test_tabs { BrowserTab, css }
 import ../player {
   breed_hybrid, breed_hybrid_in_thesis_52, cross, draw, hand_in, move_gene, name_dominant, open_314,
-  open_study, run_test_crosses,
+  open_saved, open_study, run_test_crosses,
 }
+import ../rules/helpers { set }
+import ../rules/study { Study }
 
 with test_tabs
 
@@ -70,4 +72,47 @@ test "repeating one test cross doesn't settle where an untested gene lies" {
 test "more broods of a four-gene test cross make the adviser surer" {
   (broods, exact) = each((1, 70.6), (4, 95.1))
   expect_rating(open_314(broods), "swivel hop shuffle bow", exact)
+}
+
+// Makes this many crosses in First practical no. 4704, each from the young of those before.
+fn inbred_study(broods: Int) -> Study {
+  // Each row has the parents' ids, and the walks that are kept from their brood.
+  family: List<(Int, Int, List<Str>)> = [
+    (3, 2, ["hop shuffle bow", "hop shuffle bow"]),   // Gladys and Horace.
+    (7, 6, ["hop shuffle bow", ""]),                  // Ida and Jasper.
+    (9, 6, ["hop shuffle swivel bow", "hop bow"]),    // Kitty and Lionel.
+    (11, 3, ["hop shuffle bow", "hop shuffle bow"]),  // Mabel and Norris.
+    (13, 10, []),
+  ]
+
+  var study = Study(:practical, 4704)
+  for brood, (mother, father, walks) in family[..broods] {
+    study.cross(mother, father)
+    study.sort_rest()
+    for walk in walks { expect study.keep(brood, set(walk)) is not none }
+  }
+
+  study
+}
+
+test "keeping creatures of uncertain genome doesn't make the ratings rough" {
+  tab = open_saved(inbred_study(2))
+  tab.click("Rate this order")
+  expect not tab.has_text(css(".ratings"), "rough")
+}
+
+test "ratings that rest on uncertain parents are called rough, and chance isn't blamed" {
+  set_time_limit(120s)
+  tab = open_saved(inbred_study(5))
+  draw(tab, "hop 15 bow 15 swivel 15 shuffle")
+  tab.click("Rate this order")
+  expect tab.has_text(css(".ratings"), "only rough")
+  tab.reload()
+  expect tab.has_text(css(".ratings"), "only rough")
+
+  name_dominant(tab, "hops, strides, swivels, bows")
+  hand_in(tab)
+  expect tab.is_visible("Wrong, from either end.")
+  expect tab.has_text(css(".hindsight"), "only rough")
+  expect not tab.has_text(css("#results"), "misled")
 }
