@@ -1,10 +1,14 @@
+import random
 import test_tabs { BrowserTab, css }
 import ../player {
   breed_hybrid, breed_hybrid_in_thesis_52, cross, draw, hand_in, move_gene, name_dominant, open_314,
   open_saved, open_study, run_test_crosses,
 }
+import ../rules/deduction { deduce }
 import ../rules/helpers { set }
-import ../rules/study { Study }
+import ../rules/level { Level }
+import ../rules/study { Study, last_number }
+import ../words { name_of }
 
 with test_tabs
 
@@ -115,4 +119,42 @@ test "ratings that rest on uncertain parents are called rough, and chance isn't 
   expect tab.is_visible("Wrong, from either end.")
   expect tab.has_text(css(".hindsight"), "only rough")
   expect not tab.has_text(css("#results"), "misled")
+}
+
+// Breeds from the newest creatures, and sends some back. The last brood is left at the gate.
+fn random_study(seed: Int) -> Study {
+  var rng = random.new(seed)
+  var study = Study(Level.all[seed % 3], 1 + rng.below(last_number))
+  for brood in 0..2 + seed % 4 {
+    study.sort_rest()
+    if study.notebook().crosses.last() is some(latest) {
+      _ = study.send_back(latest.mother)
+      _ = study.keep(brood - 1, latest.seen[rng.below(50)])
+    }
+
+    study.cross(study.notebook().stock.size - 1, rng.below(5))
+  }
+
+  study
+}
+
+test "the ratings and the results are called rough just when a parent is uncertain, and say who" {
+  set_time_limit(120s)
+  study = random_study(each(0..12))
+  notebook = study.notebook()
+  uncertain = notebook.stock.filter(it => {
+    deduce(notebook).genomes[it.id].size > 1
+      and notebook.crosses.any(cross => cross.mother == it.id or cross.father == it.id)
+  })
+
+  tab = open_saved(study)
+  tab.click("Rate this order")
+  expect tab.has_text(css(".ratings"), "rough") == not uncertain.is_empty()
+  tab.click("Sort the rest for me")
+  expect notebook.stock.filter(it => tab.has_text(css(".ratings"), name_of(it.id))) == uncertain
+
+  name_dominant(tab, "hops, strides, swivels, bows")
+  hand_in(tab)
+  expect tab.has_text(css(".hindsight"), "rough") == not uncertain.is_empty()
+  expect uncertain.is_empty() or not tab.has_text(css(".hindsight"), "chance")
 }
