@@ -34,7 +34,8 @@ There are three levels, whose founders call for different plans. A level and a n
 | Every sorted offspring is in exactly one class. | On the worksheet, two, three or four genes make 2, 4 or 8 classes, and any walk is in exactly one. Each class counts just the offspring with its two walks. The observed numbers add up to the offspring, and so do the expected ones before they're rounded. Each expected number is what independent crossovers in the drawn gaps would give, and is rounded to the nearest tenth. | Each class's crossovers and the order of the classes, which match a plain model for every order and every choice of genes. The worksheet is given the right cross, hybrid and map, and shows its totals. |
 | A gap is judged by its own count. | A gap's count is the same as its arc's. With nothing counted, the gap is "not measured". Otherwise it "fits" just when it's in its range, which always includes the arc's percentage. The results list the gaps just when the order is right, each with its true width and the reason that the rules below give. At least one of them is marked just when the rosette for spacing is missed, and nobody who copied an arc is told that they strayed. | How wide the range is. It matches the 95% Wilson interval for every count out of up to 350. |
 | A reversed map counts as correct. | An order is marked right just when it's the true one or its reverse. Reversing an answer never changes a mark, and the true answer reversed wins all three. Nor does it change a class's observed or expected number, or a gap's range, verdict or reason. Every order has exactly one rating, which it shares with its reverse, and the results always find it. | The ratings add up to 100%, with the likeliest first. |
-| The adviser uses only the offspring that you've seen. | If you've made the same moves and seen the same walks in two studies, with as many broods left, the adviser has the same hints, comments, arcs and ratings for both. That holds whatever their true maps, genomes and unsorted offspring are. With the same drawn map, the classes, ranges and verdicts are the same too. For what the page shows, see "Checked by the compiler" below. | Two such studies show the same text everywhere but at the gate, before, during and after a parade, even if they differ in a dominant form that no brood has shown. With every parent's genome certain, the ratings are within half a point of a sum over every map, for test crosses, mates that hide genes and pairs of hybrids. Over many simulated studies they're right about as often as they say, but one can be far out if a parent's genome is uncertain. |
+| The adviser uses only the offspring that you've seen. | If you've made the same moves and seen the same walks in two studies, with as many broods left, the adviser has the same hints, comments, arcs, ratings and cautions for both. That holds whatever their true maps, genomes and unsorted offspring are. With the same drawn map, the classes, ranges and verdicts are the same too. For what the page shows, see "Checked by the compiler" below. | Two such studies show the same text everywhere but at the gate, before, during and after a parade, even if they differ in a dominant form that no brood has shown. |
+| Every rating is within 3 points of the exact one, or is called rough. | The adviser has a caution just when somebody who has bred could, by its working, have more than one genome. | The 3 points. With every parent certain, the ratings are within half a point of a sum over every map, for test crosses, mates that hide genes and pairs of hybrids. The ratings and the results show the caution. Over many simulated studies, ratings are right about as often as they say, rough ones included. |
 | When the adviser says to look for a mate, there's one that fits. | The walk that's chosen for the hint belongs to a creature in the paddock. | The hint's words. In random studies somebody fits them, each that fits makes a test cross, and none is named. |
 | The broods are limited, and you get one answer. | A study never has more broods than its level allows. Two creatures can be crossed just when a brood is left, the last one is sorted, and no answer is in. No answer is taken during a parade, a second can't replace the first, and nothing is bred, kept or sent back after it. The adviser never asks for a new hybrid when no brood would be left to test it. | Nothing is handed in if another tab changes the puzzle, the broods or the answer while you're confirming. The adviser's plan can be followed, learns something from the last brood, and finds the true order in at least 47 of each level's first 50 studies. |
 
@@ -42,7 +43,7 @@ There are three levels, whose founders call for different plans. A level and a n
 
 **Saving isn't proved.** Reloads, older saves and two tabs are only tested, with an idle tab's saves arriving late after each kind of move. What's proved is that catching up with a parade's saved steps moves the line on to that point, and changes nothing else.
 
-**Checked by the compiler.** Only the gate's two views, Parade and Sorter, can read the unsorted line, however indirectly (the claims in app.stet). Only game.stet can read the save or call a study's functions, and only the paddock and the page's top view, which hands it to the results, can read the truth (package.stet). That wouldn't stop those views from passing on what they see, or a new function of Study from giving out a secret through game.stet. Only the tests in secrets.tests look for that. The task that moves a parade on can't call either of the functions that save a move (game.stet).
+**Checked by the compiler.** Only the gate's two views, Parade and Sorter, can read the unsorted line, however indirectly (the claims in app.stet). Only game.stet can read the save or call a study's functions, and only the paddock and the page's top view, which hands it to the results, can read the truth (package.stet). That wouldn't stop those views from passing on what they see, or a new function of Study from giving out a secret through game.stet. Only the tests in secrets.tests look for that. The task that moves a parade on can't call either of the functions that save a move (game.stet). It's also proved that the page only makes a cross, or sends a creature back, after finding that the tap isn't a stray one (app.stet), though which taps are stray is only tested.
 
 **Checked as the page runs.** A save is tested against Study's and Brood's claims whenever it's read. One that's damaged, or whose family history couldn't have happened, gives way to a fresh study with no message. It isn't compared with the puzzle that its number deals, so a consistent forgery is accepted.
 
@@ -82,7 +83,8 @@ There are three levels, whose founders call for different plans. A level and a n
 - Two hybrids can each be recessive in the other's genes. Their brood then counts as a test cross for both.
 - A "2+ gene hybrid" is sure to be a hybrid for two genes, and its walk may hide more.
 - A map unit is a 1% chance of a crossover between two neighbors. One crossover doesn't interfere with another.
-- The adviser rates gene orders, and not your gaps. It starts with all twelve orders, and every whole gap from 5 to 40, equally likely. Where every parent's genome is certain, each rating is within 3 points of the exact one. Where a parent's genome isn't certain, it weighs the six likeliest couples for each cross, so its figures are estimates.
+- The adviser rates gene orders, and not your gaps. It starts with all twelve orders, and every whole gap from 5 to 40, equally likely. Where every parent's genome is certain, each rating is within 3 points of the exact one.
+- **Once any cross has a parent whose genome the adviser can't be sure of, the ratings are only rough,** and can be out by 40 points or more. It weighs the six likeliest couples for each cross, and not the whole family together. It says so beside the ratings and in the results, naming those parents, and then doesn't blame a wrong order on chance. It's sure of a genome when the creature's walk and ancestry allow just one, and doesn't go by the creature's own young.
 - "Seen" means sorted. Those still in line at the gate don't count.
 - The answer is in the browser's storage, so this is no good as an exam.
 

@@ -1,6 +1,6 @@
 // The adviser says the same of any two studies that have looked alike, at any point in a parade.
 import ./hints { forecast, next_step }
-import ./readings { reading_of, why_no_worksheet }
+import ./readings { reading_of, rough_caution, why_no_worksheet }
 import ./rules/adviser { rate }
 import ./rules/classes { classes }
 import ./rules/deduction { deduce }
@@ -29,6 +29,7 @@ pub proof fn adviser_keeps_secrets(a: Study, b: Study, mother: Int, father: Int,
 
   claim linkages(ours, deduce(ours)) == linkages(theirs, deduce(theirs))
   claim identical(rate(ours), rate(theirs))
+  claim rough_caution(ours, deduce(ours)) == rough_caution(theirs, deduce(theirs))
 
   notebook_keeps_secrets(a, b)
 }

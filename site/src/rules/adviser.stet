@@ -21,9 +21,26 @@ pub fn rate(notebook: Notebook) -> List<Rating> {
   known = deduce(notebook)
   evidence = notebook.pooled().map(cross => read_cross(cross, known))
 
-  // Weighing several couples takes longer, and is only an estimate however finely it's done.
-  sampling = if evidence.all(it => it.couples.size == 1) { all_gaps.fine } else { all_gaps.coarse }
+  // Weighing several couples takes longer, and is only rough however finely it's done.
+  sampling = if uncertain_parents(notebook, known).is_empty() { all_gaps.fine } else { all_gaps.coarse }
   rank(distinct_orders, distinct_orders.map(order => log_score(order, evidence, sampling)))
+}
+
+// Those that have bred, and could have more than one genome. If there are any, the ratings are only
+// rough, since each cross is weighed by itself and not with the rest of the family.
+pub fn uncertain_parents(notebook: Notebook, known: Deductions) -> List<Int> {
+  claim every id: Int {
+    has_bred = any cross in notebook.crosses { cross.mother == id or cross.father == id }
+    result.has(id) == (has_bred and 0 <= id < known.genomes.size and known.genomes[id].size > 1)
+  }
+
+  var ids = List<Int>()
+  for id, genomes in known.genomes {
+    has_bred = notebook.crosses.any(cross => cross.mother == id or cross.father == id)
+    if has_bred and genomes.size > 1 { ids.push(id) }
+  }
+
+  ids
 }
 
 fn rank(orders: [Order], scores: [F64]) -> List<Rating> {

@@ -1,6 +1,7 @@
 // The marks, and the truth beside the student's answer.
 import icons { Icon }
 import ../game
+import ../readings { rough_caution }
 import ../rules/adviser { rate, rating_of }
 import ../rules/gene_map { is_same_order }
 import ../rules/genes { GeneSet, no_genes }
@@ -111,11 +112,12 @@ fn hindsight(outcome: Outcome) -> Text {
   (ours, theirs) = (rating_of(drawn, ratings).chance, rating_of(actual, ratings).chance)
   opening = "From the {game.notebook.seen_count()} offspring that you sorted, I'd have rated your"
     + " order at {chance_text(ours)}"
-  if is_same_order(drawn, actual) {
+  caution = rough_caution(game.notebook, game.known)
+  remark = if is_same_order(drawn, actual) {
     "{opening}. "
       + if ours > 0.75 { "That's evidence, not luck." } else { "Luck was on your side!" }
   } else {
-    moral = if ours > 0.5 {
+    moral = if ours > 0.5 and caution is none {
       "You read the evidence well, and chance misled us both."
     } else if theirs > 0.5 {
       "The clues were in the tally. Have another look below."
@@ -125,4 +127,6 @@ fn hindsight(outcome: Outcome) -> Text {
 
     "{opening}, and the true one at {chance_text(theirs)}. {moral}"
   }
+
+  if caution is some(why) { "{remark} {why}" } else { remark }
 }

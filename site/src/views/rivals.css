@@ -1,4 +1,5 @@
 .ratings:empty { margin-top: -12px }
+.alert { margin: 0 0 8px }
 ol { display: grid; grid-template-columns: auto 1fr auto; gap: 2px 10px; margin: 0; padding: 0 }
 
 li {

@@ -2,6 +2,7 @@
 // together, so that the adviser never gives away a map that the student hasn't thought of.
 import icons { Icon }
 import ../game
+import ../readings { rough_caution }
 import ../rules/adviser { Rating, rate }
 import ../rules/gene_map { is_same_order }
 import ../words { chance_text }
@@ -39,6 +40,9 @@ view Ratings() {
   live ratings = rate(game.notebook)
   live others = @ratings.filter(rating => not game.draft.has_rival(rating.order))
 
+  if rough_caution(game.notebook, game.known) is some(caution) {
+    <p class="alert warning">{caution}</p>
+  }
   <ol aria-label="Rival maps">
     for rating in @ratings key rating.order {
       if game.draft.has_rival(rating.order) { <Rival rating={rating}/> }

@@ -52,7 +52,7 @@ fn expect_rating(tab: BrowserTab, order: Str, exact: F64) {
   draw(tab, order.replace(" ", " 15 "))
   tab.click("Rate this order")
   shown = tab.texts(css(".drawn strong"))[0].replace("%", "").to_float() else panic("no number")
-  expect shown.is_near(exact, 0.7)
+  expect shown.is_near(exact, 0.7) and not tab.has_text(css(".ratings"), "rough")
 }
 
 test "repeating one test cross doesn't settle where an untested gene lies" {
@@ -110,14 +110,20 @@ test "ratings that rest on uncertain parents are called rough, and chance isn't 
   tab = open_saved(inbred_study(5))
   draw(tab, "hop 15 bow 15 swivel 15 shuffle")
   tab.click("Rate this order")
-  expect tab.has_text(css(".ratings"), "only rough")
+
+  // Facing front is dominant, and may hide a swivel in these three. Kitty swivels, so she's
+  // certain.
+  caution = "My ratings are only rough, because you've bred from Jasper, Lionel and Norris, whose"
+    + " genomes I can't be sure of."
+  expect tab.texts(css(".ratings .alert")) == [caution]
   tab.reload()
-  expect tab.has_text(css(".ratings"), "only rough")
+  expect tab.texts(css(".ratings .alert")) == [caution]
 
   name_dominant(tab, "hops, strides, swivels, bows")
   hand_in(tab)
   expect tab.is_visible("Wrong, from either end.")
-  expect tab.has_text(css(".hindsight"), "only rough")
+  expect tab.texts(css(".hindsight"))[0]
+    .ends_with("It would have taken more test crosses to tell. {caution}")
   expect not tab.has_text(css("#results"), "misled")
 }
 
