@@ -18,10 +18,15 @@ data Progress is Json { study: Study, draft: Draft = Draft {}, parade: Int = 0 }
 
 // How far a parade has got by itself. A browser has no lock on its storage, so a tab can save over
 // a move that it hasn't yet heard of. This is saved apart, so that an idle tab never does.
-data Headway is Json { parade: Int = 0, sorted: Int = 0 }
+data Headway is Json { parade: Text = "", sorted: Int = 0 }
+
+// In older saves `parade` is always 0, so the puzzle and the brood are named too.
+fn Progress.parade_name(self) -> Text {
+  "{@study.level.name} {@study.number} {@study.broods_left()} {@parade}"
+}
 
 fn Progress.caught_up(take self, headway: Headway) -> Progress {
-  if headway.parade == @parade { @study.sort_up_to(headway.sorted) }
+  if headway.parade == @parade_name() { @study.sort_up_to(headway.sorted) }
   self
 }
 
@@ -145,7 +150,7 @@ task march {
     @headway.change(it => {
       var latest = shown.caught_up(it)
       _ = latest.study.sort_lookalike()
-      it = Headway { parade: latest.parade, sorted: latest.study.sorted() }
+      it = Headway { parade: latest.parade_name(), sorted: latest.study.sorted() }
     })
   }
 }

@@ -107,6 +107,16 @@ test "a second try at a puzzle doesn't take up the first one's parade" {
   expect tab.is_visible("No. 1: a new walk!")
 }
 
+// A window that still runs an earlier version saves studies like these.
+test "an older save's parade carries on, and its steps aren't taken for another's" {
+  tab = open_314(1, waiting: 5)
+  wait(3s)
+  expect tab.has_text(css(".sum"), "50 sorted, the whole brood.")
+  (puzzle, broods) = each((314, 2), (1, 1))
+  expect player.open_test_crosses(puzzle, (1, 2), broods, waiting: 50)
+    .is_visible("No. 1: a new walk!")
+}
+
 test "a parade that ended by itself stays so through a reload, and its study can be handed in" {
   tab = start_running_parade()
   player.name_dominant(tab, "hops, strides, faces front, bows")
