@@ -51,14 +51,14 @@ fn suggest(cross: TestCross, notebook: Notebook) -> Hint {
       detail: "Or, if the tally below already tells you enough, draw your map.",
     }
   } else {
-    describe_mate(cross, notebook)
+    describe_mate(cross, notebook, deduce(notebook))
   }
 }
 
-fn describe_mate(cross: TestCross, notebook: Notebook) -> Hint {
-  (hybrid, walk) = (name_of(cross.hybrid), walk_of_mate(cross, notebook))
+fn describe_mate(cross: TestCross, notebook: Notebook, known: Deductions) -> Hint {
+  (hybrid, walk) = (name_of(cross.hybrid), walk_of_mate(cross, notebook, known))
   Hint {
-    headline: if deduce(notebook).recessive_genes(walk) == all_genes {
+    headline: if known.recessive_genes(walk) == all_genes {
       "Now find {hybrid} the mate with the most recessive forms."
     } else {
       "Now find {hybrid} a mate for a test cross."

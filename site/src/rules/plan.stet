@@ -46,13 +46,12 @@ pub fn plan(notebook: Notebook, broods_left: Int) -> Plan {
 
 // The walk that the student should look for, to make this cross or one that tests as much. It's the
 // very opposite of the hybrid's, if somebody has that and would make a test cross.
-pub fn walk_of_mate(cross: TestCross, notebook: Notebook) -> Gait {
+pub fn walk_of_mate(cross: TestCross, notebook: Notebook, known: Deductions) -> Gait {
   // Somebody in the paddock has it, for any cross that the plan gives.
   claim if is_among(notebook.paddock(), cross.tester) and every id, it in notebook.stock { it.id == id } {
     any it in notebook.paddock() { it.gait == result }
   }
 
-  known = deduce(notebook)
   opposite = notebook.stock[cross.hybrid].gait.opposite()
   has_opposite = notebook.paddock().any(mate => {
     mate.gait == opposite and test_crosses(known, cross.hybrid, mate.id).any(it => it.hybrid == cross.hybrid)
