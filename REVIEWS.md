@@ -1,5 +1,7 @@
 # Reviews
 
+Both bugs below have since been fixed, and so have the second tap on "Send back", the missing opposite walk and the unmarked rough ratings. A damaged save and a killed browser still lose work without a word.
+
 ## 2027-01-08, of 52bede1
 
 One bug was found. Everything was tried on the built page, in Chromium.
