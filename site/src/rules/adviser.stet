@@ -22,7 +22,12 @@ pub fn rate(notebook: Notebook) -> List<Rating> {
   evidence = notebook.pooled().map(cross => read_cross(cross, known))
 
   // Weighing several couples takes longer, and is only rough however finely it's done.
-  sampling = if uncertain_parents(notebook, known).is_empty() { all_gaps.fine } else { all_gaps.coarse }
+  sampling = if uncertain_parents(notebook, known).is_empty() {
+    all_gaps.fine
+  } else {
+    all_gaps.coarse
+  }
+
   rank(distinct_orders, distinct_orders.map(order => log_score(order, evidence, sampling)))
 }
 

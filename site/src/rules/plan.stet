@@ -48,13 +48,15 @@ pub fn plan(notebook: Notebook, broods_left: Int) -> Plan {
 // very opposite of the hybrid's, if somebody has that and would make a test cross.
 pub fn walk_of_mate(cross: TestCross, notebook: Notebook, known: Deductions) -> Gait {
   // Somebody in the paddock has it, for any cross that the plan gives.
-  claim if is_among(notebook.paddock(), cross.tester) and every id, it in notebook.stock { it.id == id } {
+  claim if is_among(notebook.paddock(), cross.tester)
+      and every id, it in notebook.stock { it.id == id } {
     any it in notebook.paddock() { it.gait == result }
   }
 
   opposite = notebook.stock[cross.hybrid].gait.opposite()
   has_opposite = notebook.paddock().any(mate => {
-    mate.gait == opposite and test_crosses(known, cross.hybrid, mate.id).any(it => it.hybrid == cross.hybrid)
+    mate.gait == opposite
+      and test_crosses(known, cross.hybrid, mate.id).any(it => it.hybrid == cross.hybrid)
   })
 
   if has_opposite { opposite } else { notebook.stock[cross.tester].gait }
