@@ -2,6 +2,7 @@ import json
 import test_tabs { BrowserTab, css, open_blank_tab, open_tab, wait }
 import ./player { breed_hybrid, open_314, open_study, run_test_crosses }
 import ./rules/genes { no_genes }
+import ./rules/studies { gladys_and_agatha }
 
 with test_tabs
 
@@ -113,7 +114,7 @@ test "an older save's parade carries on, and its steps aren't taken for another'
   wait(3s)
   expect tab.has_text(css(".sum"), "50 sorted, the whole brood.")
   (puzzle, broods) = each((314, 2), (1, 1))
-  expect player.open_test_crosses(puzzle, (1, 2), broods, waiting: 50)
+  expect player.open_saved(gladys_and_agatha(puzzle, (1, 2), broods, waiting: 50))
     .is_visible("No. 1: a new walk!")
 }
 

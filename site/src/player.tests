@@ -4,38 +4,13 @@ import test_tabs { BrowserTab, css, open_tab }
 import ./rules/draft { Draft }
 import ./rules/gene_map { Gap, GeneMap, Order }
 import ./rules/genes { Gene }
-import ./rules/study { Study, StudyNumber }
+import ./rules/studies { gladys_and_agatha }
+import ./rules/study { Study }
 
 // Opens the first practical's study number 1. Hopping, shuffling, facing front and standing tall
 // are dominant in it, and its map is hop, 24, bow, 11, shuffle, 18, swivel. Agatha is fully
 // recessive, and Dotty, who makes all four moves, is the opposite of Enid.
-pub fn open_study() -> BrowserTab {
-  tab = open_tab("/")
-  tab.store(:local, "progress", "\{\"study\":{json.encode(Study(:practical, 1))}}")
-  tab
-}
-
-// Opens a first practical in which two founders have been crossed, and one of their young, Gladys,
-// has been crossed with Agatha this many times. The last brood has `waiting` still at the gate.
-pub fn open_test_crosses(
-  number: StudyNumber,
-  founders: (Int, Int),
-  count: Int,
-  waiting: Int = 0,
-) -> BrowserTab {
-  var study = Study(:practical, number)
-  study.cross(founders.0, founders.1)
-  hybrid = study.queue()[0]
-  study.sort_rest()
-  _ = study.keep(0, hybrid)
-  for _ in 0..count {
-    study.sort_rest()
-    study.cross(6, 0)
-  }
-
-  while study.queue().size > waiting { _ = study.sort_as(study.queue()[0]) }
-  open_saved(study)
-}
+pub fn open_study() -> BrowserTab { open_saved(Study(:practical, 1)) }
 
 pub fn open_saved(study: Study) -> BrowserTab {
   tab = open_tab("/")
@@ -61,7 +36,7 @@ pub fn breed_hybrid_in_thesis_52() -> BrowserTab {
 
 // In study number 314, Basil and Clement's young are hybrids for all four genes.
 pub fn open_314(count: Int, waiting: Int = 0) -> BrowserTab {
-  open_test_crosses(314, (1, 2), count, waiting: waiting)
+  open_saved(gladys_and_agatha(314, (1, 2), count, waiting: waiting))
 }
 
 pub fn cross(tab: BrowserTab, mother: Str, father: Str) {

@@ -9,6 +9,7 @@ import ./rules/genes { Gene }
 import ./rules/heredity { Genome, conceive }
 import ./rules/level { Level }
 import ./rules/species { Species }
+import ./rules/studies { gladys_and_agatha }
 import ./rules/study { Resident }
 
 with test_tabs
@@ -27,14 +28,7 @@ data SavedStudy is Json {
 
 // Gladys, the hybrid, has been crossed with Agatha, and this many of their young have been sorted.
 fn test_cross(sorted: Int) -> Study {
-  var study = Study(:practical, 1)
-  study.cross(3, 4)
-  hybrid = study.queue()[0]
-  study.sort_rest()
-  _ = study.keep(0, hybrid)
-  study.cross(6, 0)
-  for gait in study.queue()[..sorted] { _ = study.sort_as(gait) }
-  study
+  gladys_and_agatha(1, (3, 4), 1, waiting: brood_size - sorted)
 }
 
 // The same study with another true map, from which those still in line have been bred afresh.

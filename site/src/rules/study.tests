@@ -3,6 +3,7 @@ import ./gene_map { is_same_order }
 import ./genes { GeneSet }
 import ./linkage { Linkage, linkages, test_cross_for }
 import ./plan { plan }
+import ./studies { breed_and_keep }
 import ./tally { tally }
 
 test "a level and a number always give the same study" {
@@ -182,11 +183,9 @@ test "whatever is done, the tallies add up and the study reads back" (steps: Lis
 // Spends every brood with no plan, on the newest creature and any other.
 fn aimless_study(level: Level, number: StudyNumber) -> Study {
   var study = Study(level, number), rng = random.new(number)
-  for brood in 0..level.broods {
-    study.cross(study.stock.size - 1, rng.below(study.stock.size - 1))
-    firstborn = study.queue()[0]
-    study.sort_rest()
-    _ = study.keep(brood, firstborn)
+  for _ in 0..level.broods {
+    newest = study.stock.size - 1
+    breed_and_keep(edit study, newest, rng.below(newest))
   }
 
   study
@@ -239,12 +238,9 @@ test "the arcs count every brood that shows a pair's crossovers" (seed: u32, lev
   set_time_limit(120s)
   var rng = random.new(seed)
   var study = Study(level, 1 + rng.below(last_number))
-  for brood in 0..level.broods - 1 {
+  for _ in 0..level.broods - 1 {
     mother = rng.below(6)
-    study.cross(mother, (mother + 1 + rng.below(5)) % 6)
-    firstborn = study.queue()[0]
-    study.sort_rest()
-    _ = study.keep(brood, firstborn)
+    breed_and_keep(edit study, mother, (mother + 1 + rng.below(5)) % 6)
   }
 
   dominant = study.species.dominant
@@ -344,13 +340,8 @@ type Forgery =
 // Creatures 6 and 7 are a hybrid and its child, and the hybrid's second brood hasn't been sorted.
 fn three_broods() -> Study {
   var study = Study(:practical, 1)
-  for brood, (mother, father) in [(3, 4), (6, 0)] {
-    study.cross(mother, father)
-    firstborn = study.queue()[0]
-    study.sort_rest()
-    _ = study.keep(brood, firstborn)
-  }
-
+  breed_and_keep(edit study, 3, 4)
+  breed_and_keep(edit study, 6, 0)
   study.cross(6, 0)
   study
 }

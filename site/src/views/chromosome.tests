@@ -1,5 +1,6 @@
 import test_tabs { BoundingBox, BrowserTab, css }
-import ../player { draw, open_314, open_test_crosses }
+import ../player { draw, open_314, open_saved }
+import ../rules/studies { gladys_and_agatha }
 
 with test_tabs
 
@@ -77,7 +78,7 @@ test "the arcs' labels are whole and clear, on a phone and on a desk, however na
 
 test "the longest label fits too" {
   set_time_limit(120s)
-  tab = open_test_crosses(1, (3, 4), 1, waiting: 49)
+  tab = open_saved(gladys_and_agatha(1, (3, 4), 1, waiting: 49))
   tab.resize(each(390, 1280), 800)
   expect tab.texts(css(".arc text")).has("100%")
   expect_clear_labels(tab)

@@ -1,5 +1,6 @@
 import test_tabs { BrowserTab, css }
-import ../player { cross_two_hybrids, draw, hand_in, name_dominant, open_test_crosses }
+import ../player { cross_two_hybrids, draw, hand_in, name_dominant, open_saved }
+import ../rules/studies { gladys_and_agatha }
 
 with test_tabs
 
@@ -12,7 +13,7 @@ fn gaps_listed(tab: BrowserTab, map: Str) -> List<Text> {
 }
 
 // Gladys is one of Agatha and Basil's young.
-fn open_one_brood() -> BrowserTab { open_test_crosses(1, (0, 1), 1) }
+fn open_one_brood() -> BrowserTab { open_saved(gladys_and_agatha(1, (0, 1), 1)) }
 
 test "each gap is listed as drawn, as counted and as it is, with a reason if it's too far out" {
   expect gaps_listed(open_one_brood(), "hop 16 bow 25 shuffle 14 swivel") == [
