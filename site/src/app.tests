@@ -1,5 +1,7 @@
 import test_tabs { css, open_tab }
-import ./player { draw, hand_in, name_dominant, open_314, open_study, run_test_crosses }
+import ./player { draw, hand_in, name_dominant }
+import ./puzzles/practical_1
+import ./puzzles/practical_314
 
 with test_tabs
 
@@ -8,7 +10,7 @@ test "a first visit shows six founders" {
 }
 
 test "two parents can be picked, and a third takes the second's place" {
-  tab = open_study()
+  tab = practical_1.open()
   picked = css("[aria-pressed=true] strong")
   for name in ["Agatha", "Basil", "Enid"] { tab.click(name) }
   expect tab.texts(picked) == ["Agatha", "Enid"]
@@ -17,7 +19,7 @@ test "two parents can be picked, and a third takes the second's place" {
 }
 
 test "the field guide shows each move by itself, beside its name" {
-  tab = open_study()
+  tab = practical_1.open()
   tab.click("How to play")
   for move in ["hops", "shuffles", "swivels", "bows"] {
     expect tab.texts(css(".specimens figure:has(.{move})")) == [move]
@@ -31,7 +33,7 @@ test "the field guide shows each move by itself, beside its name" {
 
 test "a study fits a phone, from its first broods to its results" {
   set_time_limit(120s)
-  tab = run_test_crosses(4)
+  tab = practical_1.with_test_crosses(4)
   tab.resize(360, 740)
   tab.click("Rate this order")
   expect not tab.overflows_horizontally(css("html"))
@@ -42,7 +44,7 @@ test "a study fits a phone, from its first broods to its results" {
 
 test "the worksheet, the ranges and the results' gaps fit a phone" {
   set_time_limit(120s)
-  tab = open_314(4)
+  tab = practical_314.with_test_crosses(4)
   draw(tab, "swivel 40 hop 5 shuffle 40 bow")
   tab.click("Worksheet")
   tab.resize(390, 800)
@@ -56,7 +58,7 @@ test "the worksheet, the ranges and the results' gaps fit a phone" {
 }
 
 test "each creature in the paddock and the pens makes the moves that its label says" {
-  tab = run_test_crosses(1)
+  tab = practical_1.with_test_crosses(1)
   for card in [".candidate", ".pen"] {
     labels = tab.texts(css("{card} .forms"))
     for move in ["hops", "shuffles", "strides", "swivels", "bows"] {

@@ -1,6 +1,8 @@
 import json
 import test_tabs { BrowserTab, css, open_blank_tab, open_tab, wait }
-import ./player { breed_hybrid, open_314, open_study, run_test_crosses }
+import ./player { begin_study, breed, open_saved, start_parade }
+import ./puzzles/practical_1
+import ./puzzles/practical_314
 import ./rules/genes { no_genes }
 import ./rules/studies { gladys_and_agatha }
 
@@ -14,9 +16,9 @@ test "a reload before the first cross keeps the same study" {
 }
 
 test "two tabs that run one parade sort each offspring once" {
-  first = open_study()
+  first = practical_1.open()
   second = open_tab("/")
-  player.cross(first, "Dotty", "Enid")
+  start_parade(first, "Dotty", "Enid")
   for target in ["hops", "shuffles", "Open a pen"] { second.click(target) }
   wait(10s)
   for tab in [first, second] {
@@ -42,10 +44,8 @@ fn saves_of_idle_twin(tab: BrowserTab) -> List<(Text, Text?)> {
 }
 
 fn start_parade_of_314(tab: BrowserTab) {
-  tab.click("New study")
-  tab.type("Study number", "314")
-  tab.click("Begin")
-  player.cross(tab, "Basil", "Clement")
+  begin_study(tab, :practical, 314)
+  start_parade(tab, "Basil", "Clement")
 }
 
 // Basil and Clement's young are all alike, so their parade runs by itself once they have a pen.
@@ -70,7 +70,7 @@ type ParadeMove = keep | hurry | sort_rest | cross | send_back | rename | respac
 
 test "whatever move is made during a parade, an idle tab's late save changes nothing" {
   set_time_limit(120s)
-  tab = open_314(1, waiting: each(5, 35))
+  tab = practical_314.with_test_crosses(1, waiting: each(5, 35))
   (late_saves, move) = (saves_of_idle_twin(tab), each(ParadeMove.all))
   match move {
     :keep => tab.click(css(".pen:first-child button"))
@@ -78,7 +78,7 @@ test "whatever move is made during a parade, an idle tab's late save changes not
     :sort_rest => tab.click("Sort the rest for me")
     :cross => {
       tab.click("Sort the rest for me")
-      player.cross(tab, "Basil", "Enid")
+      start_parade(tab, "Basil", "Enid")
     }
     :send_back => for target in ["Sort the rest for me", "Send Gladys back"] { tab.click(target) }
     :rename => tab.click("hops is dominant")
@@ -110,11 +110,11 @@ test "a second try at a puzzle doesn't take up the first one's parade" {
 
 // A window that still runs an earlier version saves studies like these.
 test "an older save's parade carries on, and its steps aren't taken for another's" {
-  tab = open_314(1, waiting: 5)
+  tab = practical_314.with_test_crosses(1, waiting: 5)
   wait(3s)
   expect tab.has_text(css(".sum"), "50 sorted, the whole brood.")
   (puzzle, broods) = each((314, 2), (1, 1))
-  expect player.open_saved(gladys_and_agatha(puzzle, (1, 2), broods, waiting: 50))
+  expect open_saved(gladys_and_agatha(puzzle, (1, 2), broods, waiting: 50))
     .is_visible("No. 1: a new walk!")
 }
 
@@ -139,7 +139,7 @@ test "the parade goes on in the tab that's left when the other is closed" {
 }
 
 test "a parent is let go when another tab starts a study that doesn't have it" {
-  first = breed_hybrid()
+  first = practical_1.with_hybrid()
   first.click("Agatha")
   second = open_tab("/")
   second.click("New study")
@@ -148,7 +148,7 @@ test "a parent is let go when another tab starts a study that doesn't have it" {
 }
 
 test "a hand-in that was begun before another tab started over doesn't end the new study" {
-  first = open_study()
+  first = practical_1.open()
   player.name_dominant(first, "hops, strides, faces front, bows")
   first.click("Hand in")
   second = open_tab("/")
@@ -159,7 +159,7 @@ test "a hand-in that was begun before another tab started over doesn't end the n
 }
 
 test "a hand-in doesn't end another tab's new study, even if that has an answer ready" {
-  first = open_study()
+  first = practical_1.open()
   player.name_dominant(first, "hops, strides, faces front, bows")
   first.click("Hand in")
   second = open_tab("/")
@@ -172,10 +172,10 @@ test "a hand-in doesn't end another tab's new study, even if that has an answer 
 }
 
 test "a hand-in doesn't land in another tab's parade" {
-  first = breed_hybrid()
+  first = practical_1.with_hybrid()
   player.name_dominant(first, "hops, strides, faces front, bows")
   first.click("Hand in")
-  player.cross(open_tab("/"), "Gladys", "Agatha")
+  start_parade(open_tab("/"), "Gladys", "Agatha")
   first.click("Hand it in")
   expect first.count(css("#results")) == 0 and first.has_text(css(".obstacle"), "finish sorting")
 }
@@ -186,7 +186,7 @@ fn make_move(tab: BrowserTab, move: Move) {
   match move {
     :keep => tab.click(css(".pen button"))
     :rate => tab.click("Rate this order")
-    :cross => player.cross(tab, "Gladys", "Agatha")
+    :cross => start_parade(tab, "Gladys", "Agatha")
     :rename => tab.click("stands tall is dominant")
     // Moving a tile would need Chromium, which is far slower.
     :reorder => {
@@ -196,12 +196,10 @@ fn make_move(tab: BrowserTab, move: Move) {
     }
     :respace => tab.type("Gap from hop to shuffle", "30")
     :other_number | :other_level | :restart => {
-      tab.click("New study")
-      if move == :other_level { tab.click("Field trip") }
-      tab.type("Study number", if move == :other_number { "2" } else { "1" })
-      tab.click("Begin")
+      chosen: Level = if move == :other_level { :field_trip } else { :practical }
+      begin_study(tab, chosen, if move == :other_number { 2 } else { 1 })
       player.name_dominant(tab, "hops, strides, faces front, bows")
-      player.cross(tab, "Basil", "Enid")
+      start_parade(tab, "Basil", "Enid")
     }
   }
 
@@ -211,7 +209,7 @@ fn make_move(tab: BrowserTab, move: Move) {
 // Whatever the other tab does, it leaves an answer that could be handed in.
 test "only the answer and the study that the student was asked about are handed in" {
   set_time_limit(120s)
-  first = breed_hybrid()
+  first = practical_1.with_hybrid()
   player.name_dominant(first, "hops, strides, faces front, bows")
   first.click("Hand in")
   (second, move) = (open_tab("/"), each(Move.all))
@@ -223,7 +221,7 @@ test "only the answer and the study that the student was asked about are handed 
 
 // Earlier versions could save such a study.
 test "a save that was handed in during a parade is judged by the offspring that were sorted" {
-  tab = breed_hybrid()
+  tab = practical_1.with_hybrid()
   for target in ["Agatha", "Cross Gladys × Agatha"] { tab.click(target) }
   saved = tab.stored(:local, "progress") else panic("nothing was saved")
   answer = json.encode(Species { dominant: no_genes, map: Draft {}.map })
@@ -236,7 +234,7 @@ test "a save that was handed in during a parade is judged by the offspring that 
 }
 
 test "a save that's damaged, or that breaks the rules, gives way to a fresh study" {
-  tab = breed_hybrid()
+  tab = practical_1.with_hybrid()
   saved = tab.stored(:local, "progress") else panic("nothing was saved")
   tab.store(:local, "progress", each("nonsense", saved.replace(`"sorted":50`, `"sorted":51`)))
   tab.reload()
@@ -244,7 +242,7 @@ test "a save that's damaged, or that breaks the rules, gives way to a fresh stud
 }
 
 test "a save in which a creature came from a brood that never hatched gives way to a fresh study" {
-  tab = breed_hybrid()
+  tab = practical_1.with_hybrid()
   saved = tab.stored(:local, "progress") else panic("nothing was saved")
   tab.store(:local, "progress", saved.replace(`"birth":{"brood":0`, `"birth":{"brood":3`))
   tab.reload()
@@ -252,10 +250,9 @@ test "a save in which a creature came from a brood that never hatched gives way 
 }
 
 test "the study goes on when the browser can't save it" {
-  tab = open_study()
+  tab = practical_1.open()
   tab.set_storage_full(true)
-  player.cross(tab, "Dotty", "Enid")
-  tab.click("Sort the rest for me")
+  breed(tab, "Dotty", "Enid")
   expect tab.texts(css(".pen .count")) == ["50"]
 }
 
@@ -269,5 +266,5 @@ test "a parade runs by itself when the browser can't save it" {
 
 test "clicking at random never breaks the page" {
   set_time_limit(120s)
-  run_test_crosses(each(0, 1)).run_random_steps(60)
+  practical_1.with_test_crosses(each(0, 1)).run_random_steps(60)
 }

@@ -1,16 +1,11 @@
-// Steps that the page's tests share.
+// Steps that the page's tests share, and that suit any puzzle. puzzles/ has those for just one.
 import json { Json }
 import test_tabs { BrowserTab, css, open_tab }
 import ./rules/draft { Draft }
 import ./rules/gene_map { Gap, GeneMap, Order }
 import ./rules/genes { Gene }
-import ./rules/studies { gladys_and_agatha }
-import ./rules/study { Study }
-
-// Opens the first practical's study number 1. Hopping, shuffling, facing front and standing tall
-// are dominant in it, and its map is hop, 24, bow, 11, shuffle, 18, swivel. Agatha is fully
-// recessive, and Dotty, who makes all four moves, is the opposite of Enid.
-pub fn open_study() -> BrowserTab { open_saved(Study(:practical, 1)) }
+import ./rules/level { Level }
+import ./rules/study { Study, StudyNumber }
 
 pub fn open_saved(study: Study) -> BrowserTab {
   tab = open_tab("/")
@@ -18,56 +13,37 @@ pub fn open_saved(study: Study) -> BrowserTab {
   tab
 }
 
-pub fn begin(level: Str, number: Int) -> BrowserTab {
+pub fn open_new(level: Level, number: StudyNumber) -> BrowserTab {
   tab = open_tab("/")
-  for target in ["New study", level] { tab.click(target) }
+  begin_study(tab, level, number)
+  tab
+}
+
+pub fn begin_study(tab: BrowserTab, level: Level, number: StudyNumber) {
+  for target in ["New study", level.title] { tab.click(target) }
   tab.type("Study number", "{number}")
   tab.click("Begin")
-  tab
 }
 
-// Gladys, who's left picked, hops, strides, swivels and bows. She's a hybrid for all four genes.
-pub fn breed_hybrid_in_thesis_52() -> BrowserTab {
-  tab = begin("Doctoral thesis", 52)
-  cross(tab, "Agatha", "Enid")
-  for target in ["Sort the rest for me", css(".pen button")] { tab.click(target) }
-  tab
-}
-
-// In study number 314, Basil and Clement's young are hybrids for all four genes.
-pub fn open_314(count: Int, waiting: Int = 0) -> BrowserTab {
-  open_saved(gladys_and_agatha(314, (1, 2), count, waiting: waiting))
-}
-
-pub fn cross(tab: BrowserTab, mother: Str, father: Str) {
+// Picks both parents, so neither may be picked already.
+pub fn start_parade(tab: BrowserTab, mother: Str, father: Str) {
   tab.click(mother)
   tab.click(father)
   tab.click("Cross {mother} × {father}")
 }
 
-pub fn start_first_parade() -> BrowserTab {
-  tab = open_study()
-  cross(tab, "Dotty", "Enid")
-  tab
-}
-
-// Breeds Gladys, who's a hybrid for all four genes, and leaves her picked.
-pub fn breed_hybrid() -> BrowserTab {
-  tab = start_first_parade()
-  tab.click("Sort the rest for me")
-  tab.click("Keep one that hops, shuffles, faces front and stands tall")
-  tab
-}
-
-pub fn run_test_crosses(count: Int) -> BrowserTab {
-  tab = breed_hybrid()
-  tab.click("Gladys")
-  for _ in 0..count {
-    cross(tab, "Gladys", "Agatha")
+// Crosses these two this many times, and has each brood sorted.
+pub fn breed(tab: BrowserTab, mother: Str, father: Str, broods: Int = 1) {
+  for _ in 0..broods {
+    start_parade(tab, mother, father)
     tab.click("Sort the rest for me")
   }
+}
 
-  tab
+// Keeps the firstborn of a new brood. The page leaves it picked, and a click on it lets it go.
+pub fn breed_and_keep(tab: BrowserTab, mother: Str, father: Str) {
+  breed(tab, mother, father)
+  tab.click(css(".pen:first-child button"))
 }
 
 pub fn move_gene(tab: BrowserTab, gene: Str, arrows: Str) {
@@ -95,28 +71,4 @@ pub fn name_dominant(tab: BrowserTab, forms: Str) {
 pub fn hand_in(tab: BrowserTab) {
   tab.click("Hand in")
   tab.click("Hand it in")
-}
-
-// Gladys is a hybrid for hop and shuffle, and Horace for swivel and bow. Each is recessive in the
-// other's genes, so a cross between them tests them both.
-pub fn breed_two_hybrids() -> BrowserTab {
-  tab = open_study()
-  for (mate, hybrid) in [("Dotty", "Gladys"), ("Enid", "Horace")] {
-    cross(tab, "Agatha", mate)
-    tab.click("Sort the rest for me")
-    tab.click(css(".pen button"))
-    tab.click(hybrid)
-  }
-
-  tab
-}
-
-pub fn cross_two_hybrids() -> BrowserTab {
-  tab = breed_two_hybrids()
-  for _ in 0..2 {
-    cross(tab, "Gladys", "Horace")
-    tab.click("Sort the rest for me")
-  }
-
-  tab
 }

@@ -1,5 +1,6 @@
 import test_tabs { BoundingBox, BrowserTab, css }
-import ../player { draw, open_314, open_saved }
+import ../player { draw, open_saved }
+import ../puzzles/practical_314
 import ../rules/studies { gladys_and_agatha }
 
 with test_tabs
@@ -61,7 +62,7 @@ fn expect_clear_labels(tab: BrowserTab) {
 
 test "the arcs' labels are whole and clear, on a phone and on a desk, however narrow the gaps" {
   set_time_limit(120s)
-  tab = open_314(3)
+  tab = practical_314.with_test_crosses(3)
   tab.resize(each(390, 1280), 800)
   pairs = [
     "hop and swivel", "hop and shuffle", "shuffle and bow", "shuffle and swivel", "hop and bow",
@@ -86,7 +87,7 @@ test "the longest label fits too" {
 
 test "no width of any gap moves a label, or any of an arc but its feet" {
   set_time_limit(120s)
-  tab = open_314(1)
+  tab = practical_314.with_test_crosses(1)
   layouts = List.filled_by(36, i => {
     draw(tab, "swivel {5 + i} hop {40 - i} shuffle {5 + i * 7 % 36} bow")
     List.filled_by(6, arc => {

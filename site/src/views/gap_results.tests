@@ -1,5 +1,6 @@
 import test_tabs { BrowserTab, css }
-import ../player { cross_two_hybrids, draw, hand_in, name_dominant, open_saved }
+import ../player { draw, hand_in, name_dominant, open_saved }
+import ../puzzles/practical_1
 import ../rules/studies { gladys_and_agatha }
 
 with test_tabs
@@ -33,7 +34,7 @@ test "a reversed map gets the same for each pair" {
 
 test "a gap that was never counted is only marked if it's too far out" {
   set_time_limit(120s)
-  expect gaps_listed(cross_two_hybrids(), "hop 15 bow 15 shuffle 15 swivel") == [
+  expect gaps_listed(practical_1.with_two_hybrids_crossed(), "hop 15 bow 15 shuffle 15 swivel") == [
     "hop–bow not measured 15 no count 24",
     "bow–shuffle 15 no count 11",
     "shuffle–swivel 15 no count 18",

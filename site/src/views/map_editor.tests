@@ -1,5 +1,6 @@
 import test_tabs { BrowserTab, css }
-import ../player { move_gene, open_study, run_test_crosses }
+import ../player { move_gene }
+import ../puzzles/practical_1
 
 with test_tabs
 
@@ -8,7 +9,7 @@ fn drawn_at(tab: BrowserTab, gene: Str) -> F64 {
 }
 
 test "the chromosome is drawn in the student's order and to scale, and outlasts a reload" {
-  tab = open_study()
+  tab = practical_1.open()
   move_gene(tab, "Bow", "left left")
   tab.type("Gap from hop to bow", "30")
   tab.type("Gap from bow to shuffle", "10")
@@ -20,7 +21,7 @@ test "the chromosome is drawn in the student's order and to scale, and outlasts 
 }
 
 test "a gene can be dragged, and a move that's given up changes nothing" {
-  tab = open_study()
+  tab = practical_1.open()
   tab.drag("Move Bow", "Move Hop")
   expect tab.texts(css(".tile")) == ["Bow", "Hop", "Shuffle", "Swivel"]
   tab.focus("Move Hop")
@@ -29,17 +30,19 @@ test "a gene can be dragged, and a move that's given up changes nothing" {
 }
 
 test "each arc joins two genes, and says how often they were parted" {
-  tab = run_test_crosses(3)
+  tab = practical_1.with_test_crosses(3)
   expect tab.texts(css(".arc text")) == ["33%", "41%", "18%", "23%", "12%", "27%"]
   arc = tab.attribute(css("[aria-label='shuffle and bow parted in 18 of 150'] path"), "d") else ""
   expect arc.starts_with("M {drawn_at(tab, "shuffle") + 6.0} ")
   expect arc.ends_with(" {drawn_at(tab, "bow") + 6.0} -16")
 }
 
-test "there are no arcs before a test cross" { expect run_test_crosses(0).count(css(".arc")) == 0 }
+test "there are no arcs before a test cross" {
+  expect practical_1.with_test_crosses(0).count(css(".arc")) == 0
+}
 
 test "neither form is dominant until the student says, and they can change their mind" {
-  tab = open_study()
+  tab = practical_1.open()
   expect tab.count(css(".choice :checked")) == 0
   tab.click("bows is dominant")
   tab.click("stands tall is dominant")

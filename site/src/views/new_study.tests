@@ -1,12 +1,13 @@
 import test_tabs { css, open_tab, wait }
-import ../player { open_study, start_first_parade }
+import ../player { begin_study }
+import ../puzzles/practical_1
 
 with test_tabs
 
 const warning = "The study that you're working on will be lost."
 
 test "a new study can begin in the middle of a parade, and keeps nothing of the old one" {
-  tab = start_first_parade()
+  tab = practical_1.in_first_parade()
   for key in ["1", "2", "enter"] { tab.press(key) }
   for target in ["hops is dominant", "Rate this order", "New study", "Doctoral thesis"] {
     tab.click(target)
@@ -22,7 +23,7 @@ test "a new study can begin in the middle of a parade, and keeps nothing of the 
 }
 
 test "a study number has to be in range, and canceling changes nothing" {
-  tab = open_study()
+  tab = practical_1.open()
   tab.click("New study")
   expect not tab.is_visible(warning)
   for number in ["", "0", "10000", "seven"] {
@@ -36,8 +37,6 @@ test "a study number has to be in range, and canceling changes nothing" {
 
 test "a friend who picks the same study and number gets the same founders" {
   friend = open_tab("/", browser: "phone")
-  friend.click("New study")
-  friend.type("Study number", "1")
-  friend.click("Begin")
-  expect friend.texts(css(".tag")) == open_study().texts(css(".tag"))
+  begin_study(friend, :practical, 1)
+  expect friend.texts(css(".tag")) == practical_1.open().texts(css(".tag"))
 }

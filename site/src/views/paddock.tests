@@ -1,13 +1,15 @@
 import random
 import test_tabs { BoundingBox, BrowserTab, css, open_blank_tab, open_tab, wait }
-import ../player { breed_hybrid, hand_in, name_dominant, open_314 }
+import ../player { hand_in, name_dominant }
+import ../puzzles/practical_1
+import ../puzzles/practical_314
 
 with test_tabs
 
 // Clement's dominant shuffle hides which form of that gene Gladys gave their young.
 test "a hybrid's label allows for the genes that its walk may hide" {
   set_time_limit(120s)
-  tab = breed_hybrid()
+  tab = practical_1.with_hybrid()
   for target in ["Clement", "Cross Gladys × Clement", "Sort the rest for me"] { tab.click(target) }
   tab.click("Keep one that never hops, shuffles, faces front and stands tall")
   label = tab.texts(css("[aria-label=Horace] small"))
@@ -33,7 +35,7 @@ fn coat(tab: BrowserTab, name: Str) -> Text {
 
 // Gladys, Horace and Ida are kept from Basil × Clement, in study number 314.
 fn keep_three() -> BrowserTab {
-  tab = open_314(0)
+  tab = practical_314.with_test_crosses(0)
   tab.click("Gladys")
   for _ in 0..2 { tab.click(keep_hybrid) }
   tab
@@ -101,7 +103,7 @@ test "after handing in, those in the paddock show their chromosomes, and nobody 
 }
 
 test "a parent that's sent back keeps its broods, and the adviser asks for it to be kept again" {
-  tab = open_314(2)
+  tab = practical_314.with_test_crosses(2)
   counts = css(".pen, .sum, .tally, .arc, .gap-check")
   before = tab.texts(counts)
   tab.click("Send Gladys back")
@@ -233,7 +235,7 @@ test "a second tap on Send back doesn't send back the neighbor, until a second h
 test "whatever slides under the finger, tapping on for a second only sends back that one" {
   set_time_limit(120s)
   var rng = random.new(each(0..10))
-  desktop = open_314(0)
+  desktop = practical_314.with_test_crosses(0)
   for _ in 0..1 + rng.below(6) { desktop.click(keep_hybrid) }
   tab = on_phone(desktop)
   for name in ["Agatha", "Basil"] { tab.tap(name) }

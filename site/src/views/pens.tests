@@ -1,10 +1,10 @@
 import test_tabs { css, wait }
-import ../player { breed_hybrid, run_test_crosses, start_first_parade }
+import ../puzzles/practical_1
 
 with test_tabs
 
 test "the pens count only those that have passed the gate, and only those can be kept" {
-  tab = start_first_parade()
+  tab = practical_1.in_first_parade()
   keep = "Keep one that hops, shuffles, faces front and stands tall"
   expect tab.is_visible("Dotty × Enid: 0 sorted, and 50 to come.") and not tab.is_visible(keep)
   for key in ["1", "2", "enter"] { tab.press(key) }
@@ -16,7 +16,7 @@ test "the pens count only those that have passed the gate, and only those can be
 }
 
 test "a creature that's kept joins the paddock, ready to cross" {
-  tab = breed_hybrid()
+  tab = practical_1.with_hybrid()
   expect tab.texts(css(".candidate[aria-pressed=true] .tag"))
     == ["Gladys 4-gene hybrid, brood 1 hops shuffles faces front stands tall"]
   expect tab.is_visible("Gladys has joined the paddock.")
@@ -24,7 +24,7 @@ test "a creature that's kept joins the paddock, ready to cross" {
 
 test "a brood that's sorted by hand ends up in the pens as it was seen at the gate" {
   set_time_limit(120s)
-  tab = breed_hybrid()
+  tab = practical_1.with_hybrid()
   tab.click("Agatha")
   tab.click("Cross Gladys × Agatha")
   var watched = Map<Text, Int>()
@@ -52,7 +52,7 @@ test "a brood that's sorted by hand ends up in the pens as it was seen at the ga
 }
 
 test "an earlier brood's pens can be looked at again" {
-  tab = run_test_crosses(1)
+  tab = practical_1.with_test_crosses(1)
   tab.click("Brood 1")
   expect tab.texts(css(".sum")) == ["Dotty × Enid: 50 sorted, the whole brood."]
 }

@@ -1,13 +1,12 @@
 import test_tabs { css }
-import ../player {
-  hand_in, move_gene, name_dominant, open_study, run_test_crosses, start_first_parade,
-}
+import ../player { hand_in, move_gene, name_dominant }
+import ../puzzles/practical_1
 
 with test_tabs
 
 test "a right answer wins every rosette, though it's drawn from the other end" {
   set_time_limit(120s)
-  tab = run_test_crosses(3)
+  tab = practical_1.with_test_crosses(3)
   name_dominant(tab, "hops, shuffles, faces front, stands tall")
   move_gene(tab, "Hop", "right right right")
   move_gene(tab, "Swivel", "left")
@@ -26,7 +25,7 @@ test "a right answer wins every rosette, though it's drawn from the other end" {
 }
 
 test "a wrong answer is told where it's wrong" {
-  tab = run_test_crosses(3)
+  tab = practical_1.with_test_crosses(3)
   name_dominant(tab, "hops, strides, faces front, bows")
   hand_in(tab)
   expect tab.is_visible("A magnificent stumble.") and tab.count(css(".rosette.won")) == 0
@@ -39,7 +38,7 @@ test "a wrong answer is told where it's wrong" {
 }
 
 test "an answer can't be handed in half done, and the student can back out" {
-  tab = start_first_parade()
+  tab = practical_1.in_first_parade()
   name_dominant(tab, "hops, bows")
   expect tab.is_disabled("Hand in") and tab.has_text(css(".obstacle"), "of shuffle and swivel.")
   name_dominant(tab, "strides, swivels")
@@ -52,7 +51,7 @@ test "an answer can't be handed in half done, and the student can back out" {
 }
 
 test "a finished study shows each creature's chromosomes, and stays finished" {
-  tab = run_test_crosses(0)
+  tab = practical_1.with_test_crosses(0)
   name_dominant(tab, "hops, strides, faces front, bows")
   hand_in(tab)
   tab.reload()
@@ -69,7 +68,7 @@ test "a finished study shows each creature's chromosomes, and stays finished" {
 
 test "the right order with a gap that's too far out wins two rosettes" {
   set_time_limit(120s)
-  tab = open_study()
+  tab = practical_1.open()
   name_dominant(tab, "hops, shuffles, faces front, stands tall")
   move_gene(tab, "Bow", "left left")
   hand_in(tab)

@@ -1,9 +1,9 @@
 import random
 import test_tabs { BrowserTab, css }
-import ../player {
-  breed_hybrid, breed_hybrid_in_thesis_52, cross, draw, hand_in, move_gene, name_dominant, open_314,
-  open_saved, open_study, run_test_crosses,
-}
+import ../player { breed, draw, hand_in, move_gene, name_dominant, open_saved }
+import ../puzzles/practical_1
+import ../puzzles/practical_314
+import ../puzzles/thesis_52
 import ../rules/deduction { deduce }
 import ../rules/helpers { set }
 import ../rules/level { Level }
@@ -15,7 +15,7 @@ with test_tabs
 fn rows(tab: BrowserTab) -> List<Text> { tab.texts(css(".ratings li")) }
 
 test "the adviser learns nothing from a brood that has hatched but hasn't been sorted" {
-  tab = breed_hybrid()
+  tab = practical_1.with_hybrid()
   for target in ["Rate this order", "Agatha", "Cross Gladys × Agatha"] { tab.click(target) }
   expect rows(tab) == ["hop shuffle swivel bow 8%", "11 other orders 92%"]
   expect tab.has_text(css(".offer"), "the 50 offspring")
@@ -27,7 +27,7 @@ test "the adviser learns nothing from a brood that has hatched but hasn't been s
 
 test "rivals are listed best first, and one can be drawn again" {
   set_time_limit(120s)
-  tab = run_test_crosses(3)
+  tab = practical_1.with_test_crosses(3)
   tab.click("Rate this order")
   move_gene(tab, "Bow", "left left")
   tab.click("Rate this order")
@@ -38,7 +38,7 @@ test "rivals are listed best first, and one can be drawn again" {
 }
 
 test "a map's reverse isn't its rival" {
-  tab = open_study()
+  tab = practical_1.open()
   tab.click("Rate this order")
   move_gene(tab, "Hop", "right right right")
   expect tab.is_visible("Rate this order")
@@ -57,12 +57,9 @@ fn expect_rating(tab: BrowserTab, order: Str, exact: F64) {
 
 test "repeating one test cross doesn't settle where an untested gene lies" {
   set_time_limit(120s)
-  tab = breed_hybrid_in_thesis_52()
+  tab = thesis_52.with_hybrid()
   tab.click("Gladys")
-  for _ in 0..6 {
-    cross(tab, "Gladys", "Agatha")
-    tab.click("Sort the rest for me")
-  }
+  breed(tab, "Gladys", "Agatha", broods: 6)
 
   expect_rating(tab, "hop swivel shuffle bow", 30.5)
   expect_rating(tab, "swivel shuffle bow hop", 30.5)
@@ -75,7 +72,7 @@ test "repeating one test cross doesn't settle where an untested gene lies" {
 
 test "more broods of a four-gene test cross make the adviser surer" {
   (broods, exact) = each((1, 70.6), (4, 95.1))
-  expect_rating(open_314(broods), "swivel hop shuffle bow", exact)
+  expect_rating(practical_314.with_test_crosses(broods), "swivel hop shuffle bow", exact)
 }
 
 // Makes this many crosses in First practical no. 4704, each from the young of those before.

@@ -1,10 +1,11 @@
 import test_tabs { css, wait }
-import ../player { cross, start_first_parade }
+import ../player { start_parade }
+import ../puzzles/practical_1
 
 with test_tabs
 
 test "a cross spends a brood, and the parade waits for its first walk to be named" {
-  tab = start_first_parade()
+  tab = practical_1.in_first_parade()
   wait(1m)
   expect tab.is_visible("4 broods left") and tab.is_visible("No. 1: a new walk!")
   expect tab.count(css(".at-gate .hops.shuffles:not(.swivels):not(.bows)")) == 1
@@ -13,7 +14,7 @@ test "a cross spends a brood, and the parade waits for its first walk to be name
 }
 
 test "a wrong name gets a hint, and the right one lets the lookalikes through" {
-  tab = start_first_parade()
+  tab = practical_1.in_first_parade()
   tab.click("hops")
   tab.click("Open a pen")
   expect tab.has_text(css(".stage form"), "Not quite. Watch its legs.")
@@ -32,13 +33,13 @@ test "a wrong name gets a hint, and the right one lets the lookalikes through" {
 }
 
 test "a walk can be named from the keyboard" {
-  tab = start_first_parade()
+  tab = practical_1.in_first_parade()
   for key in ["1", "2", "4", "4", "enter"] { tab.press(key) }
   expect tab.is_visible("No. 2 of 50")
 }
 
 test "a parade carries on after a reload" {
-  tab = start_first_parade()
+  tab = practical_1.in_first_parade()
   for key in ["1", "2", "enter"] { tab.press(key) }
   tab.reload()
   wait(500ms)
@@ -46,10 +47,10 @@ test "a parade carries on after a reload" {
 }
 
 test "there's no sixth brood" {
-  tab = start_first_parade()
+  tab = practical_1.in_first_parade()
   for _ in 0..4 {
     tab.click("Sort the rest for me")
-    cross(tab, "Dotty", "Enid")
+    start_parade(tab, "Dotty", "Enid")
   }
 
   tab.click("Sort the rest for me")

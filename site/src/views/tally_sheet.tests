@@ -1,5 +1,7 @@
 import test_tabs { BrowserTab, css }
-import ../player { breed_hybrid, breed_two_hybrids, open_314, run_test_crosses, start_first_parade }
+import ../player { breed }
+import ../puzzles/practical_1
+import ../puzzles/practical_314
 
 with test_tabs
 
@@ -7,7 +9,7 @@ fn reading(tab: BrowserTab) -> Text { tab.texts(css(".reading")).join("") }
 
 // The figures in these tests were added up by hand from the three broods' pens.
 test "three broods of one cross are tallied together, commonest first" {
-  tab = run_test_crosses(3)
+  tab = practical_1.with_test_crosses(3)
   expect tab.texts(css(".counts td strong")).join(" ") == "42 38 16 11 10 9 8 7 5 2 1 1"
   expect tab.is_visible("Share of 150") and tab.count(css(".share.mixed")) == 10
   tab.click("Dotty × Enid")
@@ -17,7 +19,7 @@ test "three broods of one cross are tallied together, commonest first" {
 }
 
 test "counting by three genes finds the middle one, and by two their distance" {
-  tab = run_test_crosses(3)
+  tab = practical_1.with_test_crosses(3)
   tab.click("Count by swivel")
   expect tab.texts(css(".counts td strong")).join(" ") == "52 47 21 12 10 7 1 0"
   expect reading(tab)
@@ -48,13 +50,13 @@ test "the middle gene's caution goes by its lead, and not by the number of offsp
     (3, "bow", "Here hop is swapped alone least often, which puts it between shuffle and swivel."),
   )
 
-  tab = open_314(broods)
+  tab = practical_314.with_test_crosses(broods)
   tab.click("Count by {unticked}")
   expect reading(tab).ends_with(ending)
 }
 
 test "a gene that the mate hides gives no crossovers" {
-  tab = breed_hybrid()
+  tab = practical_1.with_hybrid()
   for target in ["Clement", "Cross Gladys × Clement", "Sort the rest for me"] { tab.click(target) }
   expect reading(tab).starts_with("This cross only tests hop, swivel and bow.")
   expect tab.count(css(".share.mixed")) == 0
@@ -63,7 +65,7 @@ test "a gene that the mate hides gives no crossovers" {
 }
 
 test "nothing is tallied until it has been sorted" {
-  tab = start_first_parade()
+  tab = practical_1.in_first_parade()
   tab.click("Count by hop")
   expect tab.texts(css(".counts td strong")) == List.filled(8, "0")
   expect reading(tab) == "Nobody from this cross has been sorted yet."
@@ -71,10 +73,9 @@ test "nothing is tallied until it has been sorted" {
 
 test "a pair's broods are pooled whichever was picked first, and another mate's are kept apart" {
   set_time_limit(120s)
-  tab = run_test_crosses(1)
+  tab = practical_1.with_test_crosses(1)
   for (mother, father) in [("Gladys", "Clement"), ("Agatha", "Gladys")] {
-    player.cross(tab, mother, father)
-    tab.click("Sort the rest for me")
+    breed(tab, mother, father)
   }
 
   expect tab.texts(css(".tally [role=tab]"))
@@ -87,10 +88,9 @@ test "a pair's broods are pooled whichever was picked first, and another mate's 
 // These figures were added up by hand from the sixteen rows of the two broods' tally.
 test "a cross that tests both parents is read for both, whichever was picked first" {
   set_time_limit(120s)
-  tab = breed_two_hybrids()
+  tab = practical_1.with_two_hybrids()
   for (mother, father) in [("Gladys", "Horace"), ("Horace", "Gladys")] {
-    player.cross(tab, mother, father)
-    tab.click("Sort the rest for me")
+    breed(tab, mother, father)
   }
 
   expect tab.texts(css(".arc text")) == ["29%", "21%"]
@@ -104,7 +104,7 @@ test "a cross that tests both parents is read for both, whichever was picked fir
 
 test "a percentage is clear of its bar, on a desk and on a phone" {
   set_time_limit(120s)
-  tab = run_test_crosses(1)
+  tab = practical_1.with_test_crosses(1)
   for width in [1280, 390] {
     tab.resize(width, 800)
     digits = tab.bounding_box(css(".counts tr:first-child .percent"))

@@ -1,5 +1,7 @@
 import test_tabs { BrowserTab, css }
-import ../player { cross_two_hybrids, draw, hand_in, name_dominant, open_314, run_test_crosses }
+import ../player { draw, hand_in, name_dominant, start_parade }
+import ../puzzles/practical_1
+import ../puzzles/practical_314
 
 with test_tabs
 
@@ -14,7 +16,7 @@ fn toggle(tab: BrowserTab, genes: Str) {
 }
 
 fn open_worksheet(broods: Int, waiting: Int = 0) -> BrowserTab {
-  tab = open_314(broods, waiting: waiting)
+  tab = practical_314.with_test_crosses(broods, waiting: waiting)
   draw(tab, "swivel 10 hop 30 shuffle 15 bow")
   tab.click("Worksheet")
   tab
@@ -93,7 +95,7 @@ test "the worksheet starts empty, and follows each offspring that's sorted" {
 
 test "where both parents are tested, it follows the one that's tested for the ticked genes" {
   set_time_limit(120s)
-  tab = cross_two_hybrids()
+  tab = practical_1.with_two_hybrids_crossed()
   tab.click("Worksheet")
   expect tab.has_text(css(".no-worksheet"), "only tests hop and shuffle, or swivel and bow.")
   toggle(tab, "swivel bow")
@@ -116,13 +118,13 @@ test "after handing in, it uses the map that was handed in, whatever becomes of 
 
 test "a study starts with Walks, and the choice lasts from one brood to the next" {
   set_time_limit(120s)
-  tab = run_test_crosses(0)
+  tab = practical_1.with_test_crosses(0)
   expect tab.count(css(".counts")) == 1
     and tab.texts(css(".tally [aria-pressed=true]")) == ["Walks"]
   tab.click("Worksheet")
-  player.cross(tab, "Gladys", "Agatha")
+  start_parade(tab, "Gladys", "Agatha")
   expect tab.count(css(".counts")) == 0 and tab.count(css(".classes")) == 1
   for target in ["New study", "Begin"] { tab.click(target) }
-  player.cross(tab, "Basil", "Enid")
+  start_parade(tab, "Basil", "Enid")
   expect tab.count(css(".counts")) == 1
 }
