@@ -1,10 +1,10 @@
-import json
 import test_tabs { BrowserTab, css, open_blank_tab, open_tab, wait }
-import ./player { begin_study, breed, open_saved, start_parade }
+import ./player { begin_study, breed, draw, edit_save, open_saved, start_parade }
 import ./puzzles/practical_1
 import ./puzzles/practical_314
 import ./rules/genes { no_genes }
 import ./rules/studies { gladys_and_agatha }
+import ./rules/study { Birth }
 
 with test_tabs
 
@@ -188,10 +188,8 @@ fn make_move(tab: BrowserTab, move: Move) {
     :rate => tab.click("Rate this order")
     :cross => start_parade(tab, "Gladys", "Agatha")
     :rename => tab.click("stands tall is dominant")
-    // Moving a tile would need Chromium, which is far slower.
     :reorder => {
-      saved = tab.stored(:local, "progress") else panic("nothing was saved")
-      tab.store(:local, "progress", saved.replace(`"swivel","bow"]`, `"bow","swivel"]`))
+      draw(tab, "hop 15 shuffle 15 bow 15 swivel")
       expect tab.texts(css(".tile")) == ["Hop", "Shuffle", "Bow", "Swivel"]
     }
     :respace => tab.type("Gap from hop to shuffle", "30")
@@ -223,9 +221,7 @@ test "only the answer and the study that the student was asked about are handed 
 test "a save that was handed in during a parade is judged by the offspring that were sorted" {
   tab = practical_1.with_hybrid()
   for target in ["Agatha", "Cross Gladys × Agatha"] { tab.click(target) }
-  saved = tab.stored(:local, "progress") else panic("nothing was saved")
-  answer = json.encode(Species { dominant: no_genes, map: Draft {}.map })
-  tab.store(:local, "progress", saved.replace(`"matings":`, "\"answer\":{answer},\"matings\":"))
+  edit_save(tab, it => it.study.answer = Species { dominant: no_genes, map: Draft {}.map })
   tab.reload()
   expect tab.has_text(
     css(".hindsight"),
@@ -233,18 +229,19 @@ test "a save that was handed in during a parade is judged by the offspring that 
   )
 }
 
+type Damage = not_json | more_sorted_than_hatched | brood_that_never_hatched
+
 test "a save that's damaged, or that breaks the rules, gives way to a fresh study" {
   tab = practical_1.with_hybrid()
-  saved = tab.stored(:local, "progress") else panic("nothing was saved")
-  tab.store(:local, "progress", each("nonsense", saved.replace(`"sorted":50`, `"sorted":51`)))
-  tab.reload()
-  expect tab.is_visible("5 broods left") and tab.count(css(".candidate")) == 6
-}
+  gladys = 6
+  match each(Damage.all) {
+    :not_json => tab.store(:local, "progress", "nonsense")
+    :more_sorted_than_hatched => edit_save(tab, it => it.study.matings[0].brood.sorted = 51)
+    :brood_that_never_hatched => {
+      edit_save(tab, it => it.study.stock[gladys].birth = Birth { brood: 3, place: 0 })
+    }
+  }
 
-test "a save in which a creature came from a brood that never hatched gives way to a fresh study" {
-  tab = practical_1.with_hybrid()
-  saved = tab.stored(:local, "progress") else panic("nothing was saved")
-  tab.store(:local, "progress", saved.replace(`"birth":{"brood":0`, `"birth":{"brood":3`))
   tab.reload()
   expect tab.is_visible("5 broods left") and tab.count(css(".candidate")) == 6
 }

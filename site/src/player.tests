@@ -5,12 +5,24 @@ import ./rules/draft { Draft }
 import ./rules/gene_map { Gap, GeneMap, Order }
 import ./rules/genes { Gene }
 import ./rules/level { Level }
+import ./rules/saved_study { SavedStudy }
 import ./rules/study { Study, StudyNumber }
 
-pub fn open_saved(study: Study) -> BrowserTab {
-  tab = open_tab("/")
+// This saves the study alone, as the first version did. The page has to fill in the other fields.
+pub fn open_saved(study: Study, browser: Str = "tab") -> BrowserTab {
+  tab = open_tab("/", browser: browser)
   tab.store(:local, "progress", "\{\"study\":{json.encode(study)}}")
   tab
+}
+
+// All that the page saves under "progress".
+pub data Save is Json { study: SavedStudy, draft: Draft = Draft {}, parade: Int = 0 }
+
+// The tab takes this for another tab's save. With `is_heard: false`, it hasn't been told of it yet.
+pub fn edit_save(tab: BrowserTab, change: fn(edit Save), is_heard: Bool = true) {
+  var save = json.decode<Save>(tab.stored(:local, "progress") else panic("nothing was saved"))
+  change(edit save)
+  tab.store(:local, "progress", json.encode(save), is_heard: is_heard)
 }
 
 pub fn open_new(level: Level, number: StudyNumber) -> BrowserTab {
@@ -57,12 +69,8 @@ pub fn draw(tab: BrowserTab, map: Str) {
   words = map.split(' ').list()
   order = Order.of(words.filter_map(word => Gene.from_name(word))) else panic("that's no order")
   gaps: List<Gap> = words.filter_map(word => Gap.of(try word.to_int()))
-  var save = json.decode<Save>(tab.stored(:local, "progress") else panic("nothing was saved"))
-  save.draft.map = GeneMap { order, gaps }
-  tab.store(:local, "progress", json.encode(save))
+  edit_save(tab, it => it.draft.map = GeneMap { order, gaps })
 }
-
-data Save is Json { study: Study, draft: Draft = Draft {} }
 
 pub fn name_dominant(tab: BrowserTab, forms: Str) {
   for form in forms.split_text(", ") { tab.click("{form} is dominant") }

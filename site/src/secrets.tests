@@ -1,30 +1,15 @@
 // Opens the page on two studies that have looked alike, and compares what it shows.
-import json { Json }
 import random
-import test_tabs { BrowserTab, css, open_tab }
+import test_tabs { BrowserTab, css }
+import ./player { edit_save, open_saved }
 import ./rules/brood { brood_size }
-import ./rules/draft { Draft }
 import ./rules/gene_map { GeneMap, distinct_orders }
 import ./rules/genes { Gene }
-import ./rules/heredity { Genome, conceive }
-import ./rules/level { Level }
-import ./rules/species { Species }
+import ./rules/heredity { conceive }
+import ./rules/saved_study { as_saved, read_back }
 import ./rules/studies { gladys_and_agatha }
-import ./rules/study { Resident }
 
 with test_tabs
-
-// A study as it's saved, with its secrets open.
-data SavedBrood is Json { mother: Genome, father: Genome, young: List<Genome>, sorted: Int }
-data SavedMating is Json { mother: Int, father: Int, brood: SavedBrood }
-
-data SavedStudy is Json {
-  number: Int,
-  level: Level,
-  species: Species,
-  stock: List<Resident>,
-  matings: List<SavedMating>,
-}
 
 // Gladys, the hybrid, has been crossed with Agatha, and this many of their young have been sorted.
 fn test_cross(sorted: Int) -> Study {
@@ -33,7 +18,7 @@ fn test_cross(sorted: Int) -> Study {
 
 // The same study with another true map, from which those still in line have been bred afresh.
 fn twin_of(study: Study) -> Study {
-  var save = json.decode<SavedStudy>(json.encode(study)), rng = random.new(1)
+  var save = as_saved(study), rng = random.new(1)
   map = GeneMap { order: [:shuffle, :hop, :swivel, :bow], gaps: [40, 5, 40] }
   save.species.map = map
   edit brood = save.matings[1].brood
@@ -41,14 +26,13 @@ fn twin_of(study: Study) -> Study {
     brood.young[place] = conceive(brood.mother, brood.father, map, edit rng)
   }
 
-  json.decode<Study>(json.encode(save))
+  read_back(save) else panic("the twin breaks no rule")
 }
 
 // Every order has been put forward, so that all twelve ratings show.
 fn open(study: Study, browser: Str) -> BrowserTab {
-  tab = open_tab("/", browser: browser)
-  draft = Draft { rivals: distinct_orders }
-  tab.store(:local, "progress", "\{\"study\":{json.encode(study)},\"draft\":{json.encode(draft)}}")
+  tab = open_saved(study, browser: browser)
+  edit_save(tab, it => it.draft.rivals = distinct_orders)
   tab
 }
 
@@ -111,10 +95,11 @@ test "nothing tells of a dominant form that no brood has shown" {
   var study = Study(:practical, 1)
   study.cross(0, 2)
   study.sort_rest()
-  var save = json.decode<SavedStudy>(json.encode(study))
+  var save = as_saved(study)
   save.species.dominant = save.species.dominant.toggled(each(Gene.hop, Gene.swivel, Gene.bow))
+  twin = read_back(save) else panic("the twin breaks no rule")
 
-  (ours, theirs) = (open(study, "ours"), open(json.decode<Study>(json.encode(save)), "theirs"))
+  (ours, theirs) = (open(study, "ours"), open(twin, "theirs"))
   expect ours.is_visible("4 broods left") and ours.screen() == theirs.screen()
   for target in [css(".pen button"), "Enid", "Gladys", "Dotty", "hops is dominant", "Worksheet"] {
     for tab in [ours, theirs] { tab.click(target) }

@@ -3,6 +3,7 @@ import ./gene_map { is_same_order }
 import ./genes { GeneSet }
 import ./linkage { Linkage, linkages, test_cross_for }
 import ./plan { plan }
+import ./saved_study { SavedBrood, SavedMating, as_saved, read_back }
 import ./studies { breed_and_keep }
 import ./tally { tally }
 
@@ -125,6 +126,7 @@ test "keeping and sending back match a plain model" (seed: u32) {
 }
 
 test "a study that was saved before anyone could be sent back has everyone in the paddock" {
+  // Those versions saved the same text, but for this one field of each creature.
   saved = json.encode(three_broods())
   earlier = saved.replace(`,"is_sent_back":false`, "")
   expect earlier != saved and not earlier.contains("sent_back")
@@ -315,15 +317,6 @@ test "even after aimless crosses, the adviser's favorite is right as often as th
   expect surplus.abs() < 2.5 * variance.sqrt()
 }
 
-// A study as it's saved, with none of its claims, so that a test can forge one.
-data Save is Json {
-  number: Int,
-  level: Level,
-  species: Species,
-  stock: List<Resident>,
-  matings: List<Mating>,
-}
-
 type Forgery =
   | unhatched_brood
   | no_such_place
@@ -348,13 +341,13 @@ fn three_broods() -> Study {
 
 test "a save whose family history couldn't have happened is refused" {
   study = three_broods()
-  var save = json.decode<Save>(json.encode(study))
-  expect json.try_decode<Study>(json.encode(save)) == study
+  var save = as_saved(study)
+  expect read_back(save) == study
 
   // A sister of the hybrid, who could have been kept.
   hybrid = study.stock[6].genome
   save.stock.push(Resident { genome: hybrid, birth: Birth { brood: 0, place: 1 } })
-  expect json.try_decode<Study>(json.encode(save)) is not none
+  expect read_back(save) is not none
 
   match each(Forgery.all) {
     :unhatched_brood => save.stock[8].birth = Birth { brood: each(-1, 3), place: 1 }
@@ -377,13 +370,14 @@ test "a save whose family history couldn't have happened is refused" {
     }
     :bred_with_itself => {
       var rng = random.new(1)
-      brood = Brood(hybrid, hybrid, study.species.map, edit rng)
-      save.matings[2] = Mating { mother: 6, father: 6, brood }
+      young = Brood(hybrid, hybrid, study.species.map, edit rng).young
+      brood = SavedBrood { mother: hybrid, father: hybrid, young, sorted: 0 }
+      save.matings[2] = SavedMating { mother: 6, father: 6, brood }
     }
-    :two_parades => save.matings.push(study.matings[2])
+    :two_parades => save.matings.push(copy save.matings[2])
   }
 
-  expect json.try_decode<Study>(json.encode(save)) is none
+  expect read_back(save) is none
 }
 
 test "a save with any one digit changed is refused, or else still gets sound advice" {

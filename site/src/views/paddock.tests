@@ -1,6 +1,6 @@
 import random
 import test_tabs { BoundingBox, BrowserTab, css, open_blank_tab, open_tab, wait }
-import ../player { hand_in, name_dominant }
+import ../player { edit_save, hand_in, name_dominant }
 import ../puzzles/practical_1
 import ../puzzles/practical_314
 
@@ -135,9 +135,8 @@ test "a creature that another tab sends back is let go, and stays so if that tab
 
 test "a tab that hasn't heard that a creature was sent back can't breed it, or lose another" {
   tab = keep_three()
-  saved = tab.stored(:local, "progress") else panic("nothing was saved")
-  without_ida = saved.replace(`false}],"matings"`, `true}],"matings"`)
-  tab.store(:local, "progress", without_ida, is_heard: false)
+  ida = 8
+  edit_save(tab, it => it.study.stock[ida].is_sent_back = true, is_heard: false)
   target = each("Send Ida back", "Cross Gladys × Ida", keep_hybrid)
   tab.click(target)
   if target == keep_hybrid { expect picked(tab) == ["Gladys", "Ida"] }
