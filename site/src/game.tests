@@ -1,5 +1,6 @@
 import test_tabs { BrowserTab, css, open_blank_tab, open_tab, wait }
-import ./player { begin_study, breed, draw, edit_save, open_saved, start_parade }
+import ./moves { Move, end_any_parade, make_move }
+import ./player { begin_study, breed, edit_save, open_saved, start_parade }
 import ./puzzles/practical_1
 import ./puzzles/practical_314
 import ./rules/genes { no_genes }
@@ -66,36 +67,19 @@ test "an idle tab doesn't undo a keep that's made during a parade" {
   expect tab.texts(css(".candidate strong"))[6..] == ["Gladys"]
 }
 
-type ParadeMove = keep | hurry | sort_rest | cross | send_back | rename | respace | rate | new_study
-
 test "whatever move is made during a parade, an idle tab's late save changes nothing" {
   set_time_limit(120s)
   tab = practical_314.with_test_crosses(1, waiting: each(5, 35))
-  (late_saves, move) = (saves_of_idle_twin(tab), each(ParadeMove.all))
-  match move {
-    :keep => tab.click(css(".pen:first-child button"))
-    :hurry => tab.click("Hurry")
-    :sort_rest => tab.click("Sort the rest for me")
-    :cross => {
-      tab.click("Sort the rest for me")
-      start_parade(tab, "Basil", "Enid")
-    }
-    :send_back => for target in ["Sort the rest for me", "Send Gladys back"] { tab.click(target) }
-    :rename => tab.click("hops is dominant")
-    :respace => tab.type("Gap from hop to shuffle", "30")
-    :rate => tab.click("Rate this order")
-    :new_study => for target in ["New study", "Begin"] { tab.click(target) }
-  }
-
+  (late_saves, move) = (saves_of_idle_twin(tab), each(Move.all))
+  make_move(tab, move)
   shown = tab.screen()
   for (key, text) in late_saves { tab.store(:local, key, text) }
   expect tab.screen() == shown
 
-  // The paddock is out of sight until the parade is over.
-  if tab.is_visible("Sort the rest for me") { tab.click("Sort the rest for me") }
+  end_any_parade(tab)
   expect tab.count(css(".send-back")) == match move {
     :keep => 2
-    :send_back | :new_study => 0
+    :send_back | :other_number | :other_level | :restart => 0
     else => 1
   }
 }
@@ -141,80 +125,8 @@ test "the parade goes on in the tab that's left when the other is closed" {
 test "a parent is let go when another tab starts a study that doesn't have it" {
   first = practical_1.with_hybrid()
   first.click("Agatha")
-  second = open_tab("/")
-  second.click("New study")
-  second.click("Begin")
+  begin_study(open_tab("/"), :practical, 2)
   expect first.is_visible("5 broods left") and first.is_disabled("Pick a mate for Agatha")
-}
-
-test "a hand-in that was begun before another tab started over doesn't end the new study" {
-  first = practical_1.open()
-  player.name_dominant(first, "hops, strides, faces front, bows")
-  first.click("Hand in")
-  second = open_tab("/")
-  second.click("New study")
-  second.click("Begin")
-  first.click("Hand it in")
-  expect second.is_disabled("Hand in") and second.count(css("#results")) == 0
-}
-
-test "a hand-in doesn't end another tab's new study, even if that has an answer ready" {
-  first = practical_1.open()
-  player.name_dominant(first, "hops, strides, faces front, bows")
-  first.click("Hand in")
-  second = open_tab("/")
-  second.click("New study")
-  second.click("Begin")
-  player.name_dominant(second, "hops, strides, faces front, bows")
-  first.click("Hand it in")
-  expect second.count(css("#results")) == 0 and second.is_enabled("Hand in")
-  expect first.is_visible("Nothing was handed in, because your study has changed in another tab.")
-}
-
-test "a hand-in doesn't land in another tab's parade" {
-  first = practical_1.with_hybrid()
-  player.name_dominant(first, "hops, strides, faces front, bows")
-  first.click("Hand in")
-  start_parade(open_tab("/"), "Gladys", "Agatha")
-  first.click("Hand it in")
-  expect first.count(css("#results")) == 0 and first.has_text(css(".obstacle"), "finish sorting")
-}
-
-type Move = keep | rate | cross | rename | reorder | respace | other_number | other_level | restart
-
-fn make_move(tab: BrowserTab, move: Move) {
-  match move {
-    :keep => tab.click(css(".pen button"))
-    :rate => tab.click("Rate this order")
-    :cross => start_parade(tab, "Gladys", "Agatha")
-    :rename => tab.click("stands tall is dominant")
-    :reorder => {
-      draw(tab, "hop 15 shuffle 15 bow 15 swivel")
-      expect tab.texts(css(".tile")) == ["Hop", "Shuffle", "Bow", "Swivel"]
-    }
-    :respace => tab.type("Gap from hop to shuffle", "30")
-    :other_number | :other_level | :restart => {
-      chosen: Level = if move == :other_level { :field_trip } else { :practical }
-      begin_study(tab, chosen, if move == :other_number { 2 } else { 1 })
-      player.name_dominant(tab, "hops, strides, faces front, bows")
-      start_parade(tab, "Basil", "Enid")
-    }
-  }
-
-  if tab.is_visible("Sort the rest for me") { tab.click("Sort the rest for me") }
-}
-
-// Whatever the other tab does, it leaves an answer that could be handed in.
-test "only the answer and the study that the student was asked about are handed in" {
-  set_time_limit(120s)
-  first = practical_1.with_hybrid()
-  player.name_dominant(first, "hops, strides, faces front, bows")
-  first.click("Hand in")
-  (second, move) = (open_tab("/"), each(Move.all))
-  make_move(second, move)
-  expect second.is_enabled("Hand in")
-  first.click("Hand it in")
-  expect (second.count(css("#results")) == 1) == (move is :keep | :rate)
 }
 
 // Earlier versions could save such a study.
