@@ -4,6 +4,9 @@ import test_tabs { BrowserTab }
 import ../player { open_saved }
 import ../rules/studies { gladys_and_agatha }
 
+// The button at the pen of Basil and Clement's young.
+pub const keep_hybrid = "Keep one that never hops, shuffles, faces front and bows"
+
 // Gladys has been kept from Basil × Clement, and crossed with Agatha this many times. The last
 // brood has `waiting` still at the gate, and nobody is picked.
 pub fn with_test_crosses(broods: Int, waiting: Int = 0) -> BrowserTab {

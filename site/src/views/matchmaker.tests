@@ -89,3 +89,29 @@ test "with no hybrid to test, the last brood is for the dominant forms that are 
 test "the adviser suggests no cross once the broods are spent" {
   expect headline(practical_1.with_test_crosses(4)) == "That was your last brood."
 }
+
+test "a test cross can give a purebred, and the adviser says when two purebreds are alike" {
+  tab = practical_314.with_test_crosses(1)
+  tab.click("Keep one that hops, strides, swivels and stands tall")
+  expect tab.texts(css("[aria-label=Horace] small")) == ["Purebred, brood 2"]
+  tab.click("Agatha")
+  expect headline(tab) == "Those two are alike."
+}
+
+const new_hybrid = "Cross two founders that differ in as many genes as you can"
+
+test "the adviser asks for a new hybrid for a pair of genes that the first can't test" {
+  tab = open_new(:field_trip, 9)
+  breed_and_keep(tab, "Agatha", "Clement")
+  tab.click("Gladys")
+  breed(tab, "Gladys", "Agatha")
+  expect headline(tab) == "You need a new hybrid."
+  expect tab.texts(css(".hint span")) == ["{new_hybrid}, including hop and swivel."]
+}
+
+test "with no pair counted yet, the adviser names no genes for the new hybrid" {
+  tab = practical_1.open()
+  breed(tab, "Agatha", "Clement")
+  expect headline(tab) == "You need a new hybrid."
+  expect tab.texts(css(".hint span")) == ["{new_hybrid}."]
+}

@@ -2,7 +2,7 @@ import random
 import test_tabs { BoundingBox, BrowserTab, css, open_blank_tab, open_tab, wait }
 import ../player { edit_save, hand_in, name_dominant }
 import ../puzzles/practical_1
-import ../puzzles/practical_314
+import ../puzzles/practical_314 { keep_hybrid }
 
 with test_tabs
 
@@ -23,7 +23,6 @@ test "a hybrid's label allows for the genes that its walk may hide" {
 }
 
 const founders: List<Text> = ["Agatha", "Basil", "Clement", "Dotty", "Enid", "Fergus"]
-const keep_hybrid = "Keep one that never hops, shuffles, faces front and bows"
 
 fn names(tab: BrowserTab) -> List<Text> { tab.texts(css(".candidate strong")) }
 
@@ -39,6 +38,12 @@ fn keep_three() -> BrowserTab {
   tab.click("Gladys")
   for _ in 0..2 { tab.click(keep_hybrid) }
   tab
+}
+
+test "once the names run out, they're used again with a number" {
+  tab = practical_314.with_test_crosses(0)
+  for _ in 0..15 { tab.click(keep_hybrid) }
+  expect names(tab)[18..] == ["Sybil", "Tarquin", "Agatha 2", "Basil 2"]
 }
 
 test "sending a creature back takes just that one out of the paddock, and outlasts a reload" {

@@ -1,6 +1,7 @@
 import test_tabs { css }
-import ../player { hand_in, move_gene, name_dominant }
+import ../player { breed, breed_and_keep, draw, hand_in, move_gene, name_dominant, open_new }
 import ../puzzles/practical_1
+import ../puzzles/practical_314
 
 with test_tabs
 
@@ -78,4 +79,31 @@ test "the right order with a gap that's too far out wins two rosettes" {
   tab.click("Start another study")
   tab.click("Begin")
   expect tab.count(css("#results")) == 0 and tab.is_disabled("Hand in")
+}
+
+test "a wrong order that the evidence favored is put down to chance" {
+  set_time_limit(120s)
+  tab = open_new(:practical, 10)
+  breed_and_keep(tab, "Clement", "Enid")
+  tab.click("Gladys")
+  breed(tab, "Gladys", "Enid")
+  name_dominant(tab, "hops, strides, swivels, stands tall")
+  draw(tab, "shuffle 15 hop 15 bow 15 swivel")
+  hand_in(tab)
+  expect tab.texts(css("#results h2")) == ["A shuffle in the right direction."]
+  expect tab.texts(css(".hindsight"))[0].ends_with(
+    "your order at 80%, and the true one at 20%. You read the evidence well, and chance misled us both."
+  )
+}
+
+test "a right order is put down to luck after one brood, and to evidence after four" {
+  (broods, ending) =
+    each((1, "at 71%. Luck was on your side!"), (4, "at 95%. That's evidence, not luck."))
+
+  tab = practical_314.with_test_crosses(broods)
+  name_dominant(tab, "never hops, shuffles, faces front, bows")
+  draw(tab, "swivel 15 hop 15 shuffle 15 bow")
+  hand_in(tab)
+  expect tab.texts(css("#results h2")) == ["A great stride forward."]
+  expect tab.texts(css(".hindsight"))[0].ends_with(ending)
 }

@@ -2,7 +2,7 @@ import random
 import test_tabs { BrowserTab, css }
 import ../player { breed, draw, hand_in, move_gene, name_dominant, open_saved }
 import ../puzzles/practical_1
-import ../puzzles/practical_314
+import ../puzzles/practical_314 { keep_hybrid }
 import ../puzzles/thesis_52
 import ../rules/deduction { deduce }
 import ../rules/helpers { set }
@@ -100,6 +100,24 @@ test "keeping creatures of uncertain genome doesn't make the ratings rough" {
   tab = open_saved(inbred_study(2))
   tab.click("Rate this order")
   expect not tab.has_text(css(".ratings"), "rough")
+}
+
+test "a possible hybrid makes the ratings rough only once it has bred" {
+  set_time_limit(120s)
+  tab = practical_314.with_test_crosses(0)
+  for target in ["Gladys", keep_hybrid, "Cross Gladys × Horace", "Sort the rest for me"] {
+    tab.click(target)
+  }
+
+  expect tab.texts(css(".reading"))[0].starts_with("This isn't a test cross")
+  tab.click("Keep one that never hops, shuffles, faces front and bows")
+  expect tab.texts(css("[aria-label=Ida] small")) == ["Possible hybrid, brood 2"]
+  tab.click("Rate this order")
+  expect rows(tab).size == 2 and tab.count(css(".ratings .alert")) == 0
+
+  for target in ["Agatha", "Cross Ida × Agatha", "Sort the rest for me"] { tab.click(target) }
+  expect tab.texts(css(".ratings .alert"))
+    == ["My ratings are only rough, because you've bred from Ida, whose genome I can't be sure of."]
 }
 
 test "ratings that rest on uncertain parents are called rough, and chance isn't blamed" {

@@ -1,5 +1,5 @@
 import test_tabs { BrowserTab, css }
-import ../player { breed }
+import ../player { breed, start_parade }
 import ../puzzles/practical_1
 import ../puzzles/practical_314
 
@@ -111,4 +111,23 @@ test "a percentage is clear of its bar, on a desk and on a phone" {
     bar = tab.bounding_box(css(".counts tr:first-child .bar"))
     expect bar.height > 0.0 and bar.y >= digits.y + digits.height
   }
+}
+
+test "the adviser has a reading for purebreds, for a tie, for four genes and for one" {
+  tab = practical_314.with_test_crosses(0)
+  expect reading(tab).starts_with("The young of two purebreds all walk alike.")
+
+  // The first in line makes no silly moves.
+  start_parade(tab, "Gladys", "Agatha")
+  for target in ["Count by bow", "Open a pen"] { tab.click(target) }
+  expect tab.is_visible("Share of 1")
+  expect reading(tab)
+    .ends_with("So far there's a tie for rarest, which only more offspring can break.")
+
+  for target in ["Sort the rest for me", "Count by bow"] { tab.click(target) }
+  expect reading(tab).starts_with("Genes that sit close together travel together")
+
+  for gene in ["hop", "shuffle", "swivel"] { tab.click("Count by {gene}") }
+  expect reading(tab) == "A hybrid passes on each of its two copies about half the time."
+  expect tab.texts(css(".counts td strong")) == ["28", "22"]
 }
