@@ -3,7 +3,10 @@ import ./gene_map { Gap, GeneMap, is_same_order }
 import ./genes { Gait, all_sets }
 import ./heredity { Genome, conceive }
 import ./helpers { notebook_with, set, textbook_brood }
+import ./level { Level }
 import ./notebook { Breeder }
+import ./saved_study { as_saved }
+import ./studies { aimless_study }
 
 fn is_open_minded(notebook: Notebook) -> Bool {
   rate(notebook).all(rating => (rating.chance - 1.0 / 12.0).abs() < 1e-9)
@@ -172,4 +175,24 @@ test "a parent whose genome isn't known is read from its offspring" {
   notebook.crosses.push(Cross { mother: 2, father: 6, seen })
   best = rate(notebook)[0]
   expect is_same_order(best.order, [:bow, :hop, :swivel, :shuffle]) and best.chance > 0.95
+}
+
+test "the ratings add up to 1, with the likeliest first" {
+  chances = rate(aimless_study(each(Level.all), each(1..=5)).notebook()).map(it => it.chance)
+  expect (chances.sum() - 1.0).abs() < 1e-9
+  for i in 1..12 { expect chances[i - 1] >= chances[i] >= 0.0 }
+}
+
+test "even after aimless crosses, the adviser's favorite is right as often as the adviser says" {
+  set_time_limit(120s)
+  var surplus = 0.0, variance = 0.0
+  for number in 1..=300 {
+    study = aimless_study(Level.all[number % 3], number)
+    best = rate(study.notebook())[0]
+    outcome = if is_same_order(best.order, as_saved(study).species.map.order) { 1.0 } else { 0.0 }
+    surplus += outcome - best.chance
+    variance += best.chance * (1.0 - best.chance)
+  }
+
+  expect surplus.abs() < 2.5 * variance.sqrt()
 }

@@ -5,6 +5,7 @@ import ./genes { all_genes }
 import ./helpers { notebook_with, set }
 import ./level { Level }
 import ./species { Species }
+import ./studies { random_turns }
 import ./study { Study, last_number }
 import ./verdict { Verdict, mark }
 
@@ -99,4 +100,28 @@ test "a last brood that's spent as advised shows something new" (seed: u32, leve
   before = findings(study.notebook())
   while study.broods_left() > 0 { take_advice(edit study) }
   expect findings(study.notebook()) > before
+}
+
+fn expect_workable_plan(take study: Study) {
+  if not study.can_cross(0, 1) { return }
+  match plan(study.notebook(), study.broods_left()) {
+    :breed_hybrid(genes) => expect genes.count() >= 2
+    :keep(brood, gait) => expect study.keep(brood, gait) is not none
+    :run(cross) => expect study.can_cross(cross.hybrid, cross.tester)
+    :wrap_up(_) => expect study.broods_left() == 1
+  }
+}
+
+test "the plan can be followed at each turn of any study" (seed: u32, level: Level) {
+  set_time_limit(120s)
+  var rng = random.new(seed)
+  for study in random_turns(level, edit rng) {
+    expect_workable_plan(study)
+
+    // It still can with any of them sent back.
+    var thinned = copy study
+    for id in 0..study.notebook().stock.size {
+      if rng.below(2) == 0 and thinned.send_back(id) { expect_workable_plan(thinned) }
+    }
+  }
 }

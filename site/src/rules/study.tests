@@ -1,10 +1,4 @@
-import ./adviser { rate }
-import ./gene_map { is_same_order }
-import ./genes { GeneSet }
-import ./linkage { Linkage, linkages, test_cross_for }
-import ./plan { plan }
-import ./saved_study { SavedBrood, SavedMating, as_saved, read_back }
-import ./studies { breed_and_keep }
+import ./studies { aimless_study, three_broods }
 import ./tally { tally }
 
 test "a level and a number always give the same study" {
@@ -125,14 +119,6 @@ test "keeping and sending back match a plain model" (seed: u32) {
   expect json.try_decode<Study>(json.encode(study)) == study
 }
 
-test "a study that was saved before anyone could be sent back has everyone in the paddock" {
-  // Those versions saved the same text, but for this one field of each creature.
-  saved = json.encode(three_broods())
-  earlier = saved.replace(`,"is_sent_back":false`, "")
-  expect earlier != saved and not earlier.contains("sent_back")
-  expect json.decode<Study>(earlier).notebook().paddock().size == 8
-}
-
 test "a repeated cross gives a fresh brood, which is pooled with the first" {
   var study = Study(:practical, 1)
   study.cross(0, 1)
@@ -180,221 +166,4 @@ test "whatever is done, the tallies add up and the study reads back" (steps: Lis
   }
 
   expect json.try_decode<Study>(json.encode(study)) == study
-}
-
-// Spends every brood with no plan, on the newest creature and any other.
-fn aimless_study(level: Level, number: StudyNumber) -> Study {
-  var study = Study(level, number), rng = random.new(number)
-  for _ in 0..level.broods {
-    newest = study.stock.size - 1
-    breed_and_keep(edit study, newest, rng.below(newest))
-  }
-
-  study
-}
-
-fn expect_true_deductions(study: Study) {
-  known = deduce(study.notebook())
-  expect known.dominant == study.species.dominant.within(known.settled)
-  for id, Resident { genome, .. } in study.stock {
-    mirrored = Genome { maternal: genome.paternal, paternal: genome.maternal }
-    expect known.genomes[id].has(genome) or known.genomes[id].has(mirrored)
-  }
-}
-
-test "what's deduced from the notebook is true" (level: Level, number: StudyNumber) {
-  expect_true_deductions(aimless_study(level, number))
-}
-
-// Counts each arc's crossovers from the hidden chromosomes, where the adviser only has walks.
-fn expect_true_arcs(study: Study) {
-  known = deduce(study.notebook())
-  for linkage in linkages(study.notebook(), known) {
-    [a, b] = linkage.pair.list() else panic("an arc joins two genes")
-    var parted = 0, counted = 0
-    for Mating { mother, father, brood } in study.matings {
-      trial = test_cross_for(known, mother, father, linkage.pair) else continue
-      expect trial.genes.has(a) and trial.genes.has(b)
-      given = study.stock[trial.hybrid].genome.maternal
-      for child in brood.young[..brood.sorted] {
-        passed = if trial.hybrid == mother { child.maternal } else { child.paternal }
-        if (passed.has(a) == given.has(a)) != (passed.has(b) == given.has(b)) { parted += 1 }
-        counted += 1
-      }
-    }
-
-    expect (linkage.parted, linkage.counted) == (parted, counted)
-  }
-}
-
-// Whether the hidden genomes make this a test cross for both genes.
-fn shows_pair(hybrid: Genome, mate: Genome, pair: GeneSet, dominant: GeneSet) -> Bool {
-  pair.list().all(gene => {
-    hybrid.maternal.has(gene) != hybrid.paternal.has(gene)
-      and mate.gait(dominant).has(gene) != dominant.has(gene)
-  })
-}
-
-// The genomes of founders and their young are all known, so the adviser should overlook nothing.
-test "the arcs count every brood that shows a pair's crossovers" (seed: u32, level: Level) {
-  set_time_limit(120s)
-  var rng = random.new(seed)
-  var study = Study(level, 1 + rng.below(last_number))
-  for _ in 0..level.broods - 1 {
-    mother = rng.below(6)
-    breed_and_keep(edit study, mother, (mother + 1 + rng.below(5)) % 6)
-  }
-
-  dominant = study.species.dominant
-  for mother, ours in study.stock {
-    for father, theirs in study.stock {
-      if mother == father { continue }
-      var bred = copy study
-      bred.cross(mother, father)
-      bred.sort_rest()
-      for Linkage { pair, counted, .. } in linkages(bred.notebook(), deduce(bred.notebook())) {
-        is_shown = shows_pair(ours.genome, theirs.genome, pair, dominant)
-          or shows_pair(theirs.genome, ours.genome, pair, dominant)
-        expect counted == if is_shown { brood_size } else { 0 }
-      }
-    }
-  }
-}
-
-fn expect_workable_plan(take study: Study) {
-  if not study.can_cross(0, 1) { return }
-  match plan(study.notebook(), study.broods_left()) {
-    :breed_hybrid(genes) => expect genes.count() >= 2
-    :keep(brood, gait) => expect study.keep(brood, gait) is not none
-    :run(cross) => expect study.can_cross(cross.hybrid, cross.tester)
-    :wrap_up(_) => expect study.broods_left() == 1
-  }
-}
-
-test "the advice is sound at each turn of any study, parades included" (seed: u32, level: Level) {
-  set_time_limit(120s)
-  var rng = random.new(seed)
-  var study = Study(level, 1 + rng.below(last_number))
-  while study.broods_left() > 0 or not study.queue().is_empty() {
-    study.cross(study.stock.size - 1 - rng.below(3), rng.below(study.stock.size))
-    queue = study.queue()
-    for gait in queue[..min(rng.below(60), queue.size)] { _ = study.sort_as(gait) }
-    for brood, cross in study.notebook().crosses {
-      if cross.seen.get(rng.below(150)) is some(gait) { _ = study.keep(brood, gait) }
-    }
-
-    expect_true_deductions(study)
-    expect_true_arcs(study)
-    expect_workable_plan(study)
-
-    // The plan can still be followed with any of them sent back.
-    var thinned = copy study
-    for id in 0..study.stock.size {
-      if rng.below(2) == 0 and thinned.send_back(id) { expect_workable_plan(thinned) }
-    }
-  }
-
-  expect json.try_decode<Study>(json.encode(study)) == study
-}
-
-test "the ratings add up to 1, with the likeliest first" {
-  chances = rate(aimless_study(each(Level.all), each(1..=5)).notebook()).map(it => it.chance)
-  expect (chances.sum() - 1.0).abs() < 1e-9
-  for i in 1..12 { expect chances[i - 1] >= chances[i] >= 0.0 }
-}
-
-test "even after aimless crosses, the adviser's favorite is right as often as the adviser says" {
-  set_time_limit(120s)
-  var surplus = 0.0, variance = 0.0
-  for number in 1..=300 {
-    study = aimless_study(Level.all[number % 3], number)
-    best = rate(study.notebook())[0]
-    outcome = if is_same_order(best.order, study.species.map.order) { 1.0 } else { 0.0 }
-    surplus += outcome - best.chance
-    variance += best.chance * (1.0 - best.chance)
-  }
-
-  expect surplus.abs() < 2.5 * variance.sqrt()
-}
-
-type Forgery =
-  | unhatched_brood
-  | no_such_place
-  | unsorted_place
-  | genome_of_a_lookalike
-  | hybrid_founder
-  | founder_sent_back
-  | kept_twice
-  | kept_before_its_parent
-  | bred_before_its_birth
-  | bred_with_itself
-  | two_parades
-
-// Creatures 6 and 7 are a hybrid and its child, and the hybrid's second brood hasn't been sorted.
-fn three_broods() -> Study {
-  var study = Study(:practical, 1)
-  breed_and_keep(edit study, 3, 4)
-  breed_and_keep(edit study, 6, 0)
-  study.cross(6, 0)
-  study
-}
-
-test "a save whose family history couldn't have happened is refused" {
-  study = three_broods()
-  var save = as_saved(study)
-  expect read_back(save) == study
-
-  // A sister of the hybrid, who could have been kept.
-  hybrid = study.stock[6].genome
-  save.stock.push(Resident { genome: hybrid, birth: Birth { brood: 0, place: 1 } })
-  expect read_back(save) is not none
-
-  match each(Forgery.all) {
-    :unhatched_brood => save.stock[8].birth = Birth { brood: each(-1, 3), place: 1 }
-    :no_such_place => save.stock[8].birth = Birth { brood: 0, place: each(-1, 50) }
-    :unsorted_place => save.stock[8] = Resident {
-      genome: study.matings[2].brood.young[0],
-      birth: Birth { brood: 2, place: 0 },
-    }
-    :genome_of_a_lookalike => {
-      save.stock[8].genome = true_breeding(hybrid.gait(study.species.dominant))
-    }
-    :hybrid_founder => save.stock[8].birth = none
-    :founder_sent_back => save.stock[0].is_sent_back = true
-    :kept_twice => save.stock[8] = study.stock[6]
-    :kept_before_its_parent => save.matings[1].mother = 8
-    :bred_before_its_birth => {
-      save.stock.truncate(7)
-      save.stock[6].birth = Birth { brood: 1, place: 0 }
-      save.matings.swap(0, 1)
-    }
-    :bred_with_itself => {
-      var rng = random.new(1)
-      young = Brood(hybrid, hybrid, study.species.map, edit rng).young
-      brood = SavedBrood { mother: hybrid, father: hybrid, young, sorted: 0 }
-      save.matings[2] = SavedMating { mother: 6, father: 6, brood }
-    }
-    :two_parades => save.matings.push(copy save.matings[2])
-  }
-
-  expect read_back(save) is none
-}
-
-test "a save with any one digit changed is refused, or else still gets sound advice" {
-  set_time_limit(120s)
-  saved = json.encode(three_broods())
-  digit = each("0", "1", "3", "7")
-  var accepted = 0, refused = 0
-  for at, byte in saved.bytes {
-    if not byte.is_digit() or byte == digit[0] { continue }
-    if json.try_decode<Study>("{saved[..at]}{digit}{saved[at + 1..]}") is some(study) {
-      accepted += 1
-      expect_true_deductions(study)
-      expect_true_arcs(study)
-    } else {
-      refused += 1
-    }
-  }
-
-  expect accepted > 0 and refused > 0
 }
