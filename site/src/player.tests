@@ -1,6 +1,6 @@
 // Steps that the page's tests share, and that suit any puzzle. puzzles/ has those for just one.
 import json { Json }
-import test_tabs { BrowserTab, css, open_tab }
+import test_tabs { BrowserTab, css, open_blank_tab, open_tab }
 import ./rules/draft { Draft }
 import ./rules/gene_map { Gap, GeneMap, Order }
 import ./rules/genes { Gene }
@@ -80,3 +80,18 @@ pub fn hand_in(tab: BrowserTab) {
   tab.click("Hand in")
   tab.click("Hand it in")
 }
+
+// Opens the study that's in this tab on a phone, where nobody is picked.
+pub fn on_phone(desktop: BrowserTab) -> BrowserTab {
+  tab = open_blank_tab(browser: "phone")
+  tab.add_touch_screen()
+  tab.resize(390, 800)
+  tab.visit("/")
+  tab.store(:local, "progress", desktop.stored(:local, "progress"))
+  tab
+}
+
+pub const founders: List<Text> = ["Agatha", "Basil", "Clement", "Dotty", "Enid", "Fergus"]
+
+// Those in the paddock.
+pub fn names(tab: BrowserTab) -> List<Text> { tab.texts(css(".candidate strong")) }

@@ -12,3 +12,11 @@ pub const keep_hybrid = "Keep one that never hops, shuffles, faces front and bow
 pub fn with_test_crosses(broods: Int, waiting: Int = 0) -> BrowserTab {
   open_saved(gladys_and_agatha(314, (1, 2), broods, waiting: waiting))
 }
+
+// Gladys, Horace and Ida have been kept from Basil × Clement, and Gladys and Ida are picked.
+pub fn with_three_hybrids() -> BrowserTab {
+  tab = with_test_crosses(0)
+  tab.click("Gladys")
+  for _ in 0..2 { tab.click(keep_hybrid) }
+  tab
+}

@@ -35,7 +35,8 @@ test "two crossovers cancel across a gene that isn't counted, and a third parts 
     == [([], 61, 66_800_000), ([0], 39, 33_200_000)]
 }
 
-// The chance of a crossover between two counted genes, folded up gap by gap as the ticket tells it.
+// The chance that two counted genes are parted, worked out gap by gap. They're apart after a gap if
+// they were before it or it crosses over, but not both, since two crossovers cancel.
 fn rate_between(map: GeneMap, left: Gene, right: Gene) -> F64 {
   (from, to) =
     (map.order.find(left) else panic("it's there"), map.order.find(right) else panic("it's there"))
