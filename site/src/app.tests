@@ -67,3 +67,8 @@ test "each creature in the paddock and the pens makes the moves that its label s
     }
   }
 }
+
+test "clicking at random never breaks the page" {
+  set_time_limit(120s)
+  practical_1.with_test_crosses(each(0, 1)).run_random_steps(60)
+}

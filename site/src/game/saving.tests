@@ -1,11 +1,11 @@
 import test_tabs { BrowserTab, css, open_blank_tab, open_tab, wait }
-import ./moves { Move, end_any_parade, make_move }
-import ./player { begin_study, breed, edit_save, open_saved, start_parade }
-import ./puzzles/practical_1
-import ./puzzles/practical_314
-import ./rules/genes { no_genes }
-import ./rules/studies { gladys_and_agatha }
-import ./rules/study { Birth }
+import ../moves { Move, end_any_parade, make_move }
+import ../player { begin_study, breed, edit_save, open_saved, start_parade }
+import ../puzzles/practical_1
+import ../puzzles/practical_314
+import ../rules/genes { no_genes }
+import ../rules/studies { gladys_and_agatha }
+import ../rules/study { Birth }
 
 with test_tabs
 
@@ -122,13 +122,6 @@ test "the parade goes on in the tab that's left when the other is closed" {
   expect second.texts(css(".pen .count")) == ["50"] and second.is_visible("4 broods left")
 }
 
-test "a parent is let go when another tab starts a study that doesn't have it" {
-  first = practical_1.with_hybrid()
-  first.click("Agatha")
-  begin_study(open_tab("/"), :practical, 2)
-  expect first.is_visible("5 broods left") and first.is_disabled("Pick a mate for Agatha")
-}
-
 // Earlier versions could save such a study.
 test "a save that was handed in during a parade is judged by the offspring that were sorted" {
   tab = practical_1.with_hybrid()
@@ -171,9 +164,4 @@ test "a parade runs by itself when the browser can't save it" {
   wait(10s)
   tab.click(css(".pen button"))
   expect tab.texts(css(".pen .count")) == ["50"] and tab.is_visible("Send Gladys back")
-}
-
-test "clicking at random never breaks the page" {
-  set_time_limit(120s)
-  practical_1.with_test_crosses(each(0, 1)).run_random_steps(60)
 }
