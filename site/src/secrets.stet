@@ -1,6 +1,7 @@
 // The adviser says the same of any two studies that have looked alike, at any point in a parade.
-import ./hints { forecast, next_step }
-import ./readings { reading_of, rough_caution, why_no_worksheet }
+import ./advice/hints { forecast, next_step }
+import ./advice/ratings { rough_caution }
+import ./advice/readings { reading_of, why_no_worksheet }
 import ./rules/adviser { rate }
 import ./rules/classes { classes }
 import ./rules/deduction { deduce }

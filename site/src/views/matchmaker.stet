@@ -1,7 +1,7 @@
 // The adviser's view of the next cross, and the button that makes it.
 import icons { Icon }
+import ../advice/hints
 import ../game
-import ../hints
 import ../words { name_of }
 import ./professor { Professor }
 import ./taps

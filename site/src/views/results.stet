@@ -1,14 +1,12 @@
 // The marks, and the truth beside the student's answer.
 import icons { Icon }
+import ../advice/ratings { hindsight }
 import ../game
-import ../readings { rough_caution }
-import ../rules/adviser { rate, rating_of }
-import ../rules/gene_map { is_same_order }
 import ../rules/genes { GeneSet, no_genes }
 import ../rules/species { Species }
 import ../rules/study { Outcome }
 import ../rules/verdict { Verdict, mark, tolerance, turned_like }
-import ../words { chance_text, gene_names }
+import ../words { gene_names }
 import ./chips { Chip }
 import ./chromosome { Chromosome }
 import ./gap_results { GapResults }
@@ -38,7 +36,9 @@ pub view Results(outcome: Outcome, on.again) {
     </div>
     <GapResults drawn={outcome.answer.map} truth={outcome.truth.map}/>
     <div class="row">
-      <Professor class="remark hindsight">{hindsight(outcome)}</Professor>
+      <Professor class="remark hindsight">
+        {hindsight(outcome.answer.map.order, outcome.truth.map.order, game.notebook, game.known)}
+      </Professor>
       <button class="primary" on.click={on.again()}>"Start another study"</button>
     </div>
   </section>
@@ -104,29 +104,4 @@ view SpeciesFigure(title: Str, species: Species, mistakes: GeneSet = no_genes) {
       }
     </div>
   </figure>
-}
-
-fn hindsight(outcome: Outcome) -> Text {
-  (drawn, actual) = (outcome.answer.map.order, outcome.truth.map.order)
-  ratings = rate(game.notebook)
-  (ours, theirs) = (rating_of(drawn, ratings).chance, rating_of(actual, ratings).chance)
-  opening = "From the {game.notebook.seen_count()} offspring that you sorted, I'd have rated your"
-    + " order at {chance_text(ours)}"
-  caution = rough_caution(game.notebook, game.known)
-  remark = if is_same_order(drawn, actual) {
-    "{opening}. "
-      + if ours > 0.75 { "That's evidence, not luck." } else { "Luck was on your side!" }
-  } else {
-    moral = if ours > 0.5 and caution is none {
-      "You read the evidence well, and chance misled us both."
-    } else if theirs > 0.5 {
-      "The clues were in the tally. Have another look below."
-    } else {
-      "It would have taken more test crosses to tell."
-    }
-
-    "{opening}, and the true one at {chance_text(theirs)}. {moral}"
-  }
-
-  if caution is some(why) { "{remark} {why}" } else { remark }
 }

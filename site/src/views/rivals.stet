@@ -1,8 +1,8 @@
 // The adviser's ratings of the orders that the student has put forward. The others are only rated
 // together, so that the adviser never gives away a map that the student hasn't thought of.
 import icons { Icon }
+import ../advice/ratings { rough_caution }
 import ../game
-import ../readings { rough_caution }
 import ../rules/adviser { Rating, rate }
 import ../rules/gene_map { is_same_order }
 import ../words { chance_text }

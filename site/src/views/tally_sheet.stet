@@ -2,8 +2,8 @@
 import fields
 import extra/data_table
 import widgets/tabs
+import ../advice/readings { reading_of }
 import ../game
-import ../readings { reading_of }
 import ../rules/genes { Gait, Gene, GeneSet, all_genes }
 import ../rules/linkage { test_cross_for }
 import ../rules/notebook { Cross }

@@ -1,8 +1,8 @@
 // A test cross's classes, with the numbers observed and those that the student's map expects.
 import fields
 import extra/data_table
+import ../advice/readings { why_no_worksheet }
 import ../game
-import ../readings { why_no_worksheet }
 import ../rules/classes { Class, classes, to_tenths }
 import ../rules/genes { Gait, Gene, GeneSet }
 import ../rules/linkage { TestCross, test_cross_for }

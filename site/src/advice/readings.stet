@@ -1,10 +1,9 @@
-// What the adviser says about a tally, and about how far to trust its ratings.
-import ./rules/adviser { uncertain_parents }
-import ./rules/deduction { Deductions }
-import ./rules/genes { GeneSet }
-import ./rules/linkage { Linkage, TestCross, test_cross_for, test_crosses }
-import ./rules/notebook { Cross, Notebook }
-import ./words { gene_names, listed, name_of }
+// What the adviser says about a tally.
+import ../rules/deduction { Deductions }
+import ../rules/genes { GeneSet }
+import ../rules/linkage { Linkage, TestCross, test_cross_for, test_crosses }
+import ../rules/notebook { Cross }
+import ../words { gene_names }
 
 pub fn reading_of(cross: Cross, known: Deductions, genes: GeneSet) -> Text {
   if cross.seen.is_empty() { return "Nobody from this cross has been sorted yet." }
@@ -66,15 +65,4 @@ pub fn why_no_worksheet(cross: Cross, known: Deductions, genes: GeneSet) -> Text
   } else {
     "There's no worksheet for one gene, because a crossover falls between two. Tick at least one more."
   }
-}
-
-// Says why the ratings are only rough, if they are.
-pub fn rough_caution(notebook: Notebook, known: Deductions) -> Text? {
-  claim (result is none) == uncertain_parents(notebook, known).is_empty()
-
-  names = uncertain_parents(notebook, known).map(name_of)
-  if names.is_empty() { return none }
-  genomes = if names.size == 1 { "genome" } else { "genomes" }
-  "My ratings are only rough, because you've bred from {listed(names)}, whose {genomes} I can't be"
-    + " sure of."
 }

@@ -1,10 +1,10 @@
 // What the adviser says about choosing parents.
-import ./rules/deduction { Deductions, deduce }
-import ./rules/genes { all_genes, no_genes }
-import ./rules/linkage { TestCross, test_crosses }
-import ./rules/notebook { Notebook }
-import ./rules/plan { plan, walk_of_mate }
-import ./words { describe, gene_names, name_of }
+import ../rules/deduction { Deductions, deduce }
+import ../rules/genes { all_genes, no_genes }
+import ../rules/linkage { TestCross, test_crosses }
+import ../rules/notebook { Notebook }
+import ../rules/plan { plan, walk_of_mate }
+import ../words { describe, gene_names, name_of }
 
 pub data Hint { headline: Text, detail: Text }
 

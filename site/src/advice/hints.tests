@@ -1,9 +1,9 @@
 import random
-import ./rules/deduction { deduce }
-import ./rules/genes { all_sets }
-import ./rules/level { Level }
-import ./rules/notebook { Breeder }
-import ./rules/study { Study, last_number }
+import ../rules/deduction { deduce }
+import ../rules/genes { all_sets }
+import ../rules/level { Level }
+import ../rules/notebook { Breeder }
+import ../rules/study { Study, last_number }
 
 // Reads the hint as a student would. A creature has to fit all that it says.
 fn fits(mate: Breeder, words: Str, hybrid: Breeder, notebook: Notebook) -> Bool {
