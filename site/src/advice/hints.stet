@@ -45,7 +45,7 @@ pub fn next_step(notebook: Notebook, broods_left: Int) -> Hint {
 // The first time, the student is left to find the mate.
 fn suggest(cross: TestCross, notebook: Notebook) -> Hint {
   hybrid = name_of(cross.hybrid)
-  if notebook.crosses.any(it => it.mother == cross.hybrid or it.father == cross.hybrid) {
+  if notebook.has_bred(cross.hybrid) {
     Hint {
       headline: "Rare walks take big numbers. I'd cross {hybrid} × {name_of(cross.tester)} next.",
       detail: "Or, if the tally below already tells you enough, draw your map.",

@@ -1,9 +1,25 @@
 // What the adviser says about a tally.
 import ../rules/deduction { Deductions }
 import ../rules/genes { GeneSet }
-import ../rules/linkage { Linkage, TestCross, test_cross_for, test_crosses }
+import ../rules/linkage { TestCross, test_cross_for, test_crosses }
 import ../rules/notebook { Cross }
 import ../words { gene_names }
+
+// What a cross can tell of the genes that are ticked.
+type Scope =
+  | not_a_test_cross
+  // It doesn't test all of them together, and these are the names of those that it does.
+  | only_tests(names: Text)
+  | tests_them(TestCross)
+
+fn scope_of(cross: Cross, known: Deductions, genes: GeneSet) -> Scope {
+  if test_cross_for(known, cross.mother, cross.father, genes) is some(trial) {
+    return :tests_them(trial)
+  }
+
+  tested = test_crosses(known, cross.mother, cross.father).map(it => gene_names(it.genes))
+  if tested.is_empty() { :not_a_test_cross } else { :only_tests(tested.join(", or ")) }
+}
 
 pub fn reading_of(cross: Cross, known: Deductions, genes: GeneSet) -> Text {
   if cross.seen.is_empty() { return "Nobody from this cross has been sorted yet." }
@@ -12,15 +28,15 @@ pub fn reading_of(cross: Cross, known: Deductions, genes: GeneSet) -> Text {
       + " you see in the young is dominant."
   }
 
-  tested = test_crosses(known, cross.mother, cross.father).map(it => gene_names(it.genes))
-  if tested.is_empty() {
-    return "This isn't a test cross, so its crossovers can't be counted one by one. I still weigh"
-      + " these offspring when I rate your maps."
+  match scope_of(cross, known, genes) {
+    :not_a_test_cross => "This isn't a test cross, so its crossovers can't be counted one by one."
+      + " I still weigh these offspring when I rate your maps."
+    :only_tests(names) => "This cross only tests {names}. Try counting by just those."
+    :tests_them(trial) => test_cross_reading(cross, trial, genes)
   }
+}
 
-  trial = test_cross_for(known, cross.mother, cross.father, genes)
-    else return "This cross only tests {tested.join(", or ")}. Try counting by just those."
-
+fn test_cross_reading(cross: Cross, trial: TestCross, genes: GeneSet) -> Text {
   match genes.count() {
     4 => "Genes that sit close together travel together, so the hybrid mostly passes on the two"
       + " combinations that it was given. Untick one gene to find the middle of the other three."
@@ -46,23 +62,20 @@ fn trio_reading(cross: Cross, trial: TestCross, trio: GeneSet) -> Text {
 }
 
 fn pair_reading(cross: Cross, trial: TestCross, pair: GeneSet) -> Text {
-  parted = cross.seen.count(gait => not trial.is_parental(gait, pair))
-  linkage = Linkage { pair, parted, counted: cross.seen.size }
+  linkage = trial.linkage(cross.seen, pair)
   percent = linkage.percent() else panic("some have been seen")
-  "Crossovers parted {gene_names(pair)} in {parted} of these {linkage.counted}, or {percent}%."
-    + " Between neighbors, each 1% is one map unit."
+  "Crossovers parted {gene_names(pair)} in {linkage.parted} of these {linkage.counted}, or"
+    + " {percent}%. Between neighbors, each 1% is one map unit."
 }
 
 // For a cross and some genes that have no worksheet.
 pub fn why_no_worksheet(cross: Cross, known: Deductions, genes: GeneSet) -> Text {
-  tested = test_crosses(known, cross.mother, cross.father).map(it => gene_names(it.genes))
-  if tested.is_empty() {
-    "There's no worksheet, because this isn't a test cross. That takes a hybrid of known descent,"
-      + " and a mate that's recessive in two or more of the same genes."
-  } else if test_cross_for(known, cross.mother, cross.father, genes) is none {
-    "There's no worksheet for what you've ticked, because this cross only tests"
-      + " {tested.join(", or ")}."
-  } else {
-    "There's no worksheet for one gene, because a crossover falls between two. Tick at least one more."
+  match scope_of(cross, known, genes) {
+    :not_a_test_cross => "There's no worksheet, because this isn't a test cross. That takes a hybrid"
+      + " of known descent, and a mate that's recessive in two or more of the same genes."
+    :only_tests(names) => "There's no worksheet for what you've ticked, because this cross only"
+      + " tests {names}."
+    :tests_them(_) => "There's no worksheet for one gene, because a crossover falls between two."
+      + " Tick at least one more."
   }
 }

@@ -41,8 +41,7 @@ pub fn uncertain_parents(notebook: Notebook, known: Deductions) -> List<Int> {
 
   var ids = List<Int>()
   for id, genomes in known.genomes {
-    has_bred = notebook.crosses.any(cross => cross.mother == id or cross.father == id)
-    if has_bred and genomes.size > 1 { ids.push(id) }
+    if notebook.has_bred(id) and genomes.size > 1 { ids.push(id) }
   }
 
   ids

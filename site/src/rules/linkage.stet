@@ -114,6 +114,11 @@ pub fn Linkage.percent(self) -> Int? {
   if @counted == 0 { none } else { (@parted * 100 + @counted / 2) / @counted }
 }
 
+// Counts a pair in these offspring of one test cross.
+pub fn TestCross.linkage(self, gaits: [Gait], pair: GeneSet) -> Linkage {
+  Linkage { pair, parted: gaits.count(gait => not @is_parental(gait, pair)), counted: gaits.size }
+}
+
 // Gives one for each of the six pairs of genes.
 pub fn linkages(notebook: Notebook, known: Deductions) -> List<Linkage> {
   claim result.size == 6
@@ -137,9 +142,10 @@ pub fn linkage_of(pair: GeneSet, notebook: Notebook, known: Deductions) -> Linka
 
   var linkage = Linkage { pair }
   for cross in notebook.crosses {
-    reading = test_cross_for(known, cross.mother, cross.father, pair) else continue
-    linkage.parted += cross.seen.count(gait => not reading.is_parental(gait, pair))
-    linkage.counted += cross.seen.size
+    trial = test_cross_for(known, cross.mother, cross.father, pair) else continue
+    Linkage { parted, counted, .. } = trial.linkage(cross.seen, pair)
+    linkage.parted += parted
+    linkage.counted += counted
   }
 
   linkage

@@ -85,6 +85,10 @@ spec fn offspring_of(crosses: [Cross], a: Int, b: Int) -> [Gait] {
   crosses.flat_map(cross => if cross.is_between(a, b) { cross.seen } else { [] })
 }
 
+pub fn Notebook.has_bred(self, id: Int) -> Bool {
+  @crosses.any(cross => cross.mother == id or cross.father == id)
+}
+
 pub fn Notebook.seen_count(self) -> Int { @crosses.sum(cross => cross.seen.size) }
 
 pub fn Notebook.is_parading(self) -> Bool { @crosses.any(cross => cross.seen.size < brood_size) }
