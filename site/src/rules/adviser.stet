@@ -91,10 +91,14 @@ fn read_cross(cross: Cross, known: Deductions) -> Evidence {
 // The shortlist is drawn up with an average of all the orders, so that it favors none of them.
 const impartial_meiosis = average_meiosis()
 
+// The chance of a crossover in a middling gap, since those that a study deals average 17 units. It
+// only picks the shortlist, whose couples are then weighed at every width.
+const typical_rate = 0.18
+
 fn average_meiosis() -> Odds {
   var average = [0.0; 16]
   for order in distinct_orders {
-    for bits, chance in meiosis_odds(order, [0.18; 3]) {
+    for bits, chance in meiosis_odds(order, [typical_rate; 3]) {
       average[bits] += chance / F64(distinct_orders.size)
     }
   }

@@ -27,6 +27,10 @@ test "a textbook brood points to its order" {
   expect is_same_order(best.order, [:bow, :hop, :swivel, :shuffle]) and best.chance > 0.95
 }
 
+// How far a rating may be from the exact one. The students are promised 3 points, so this leaves
+// room for rounding, and for a sum of ratings.
+const half_a_point = 0.005
+
 const whole_gaps = List.filled_by(36, i => F64(5 + i) / 100.0)
 
 // In a test cross each walk shows one gamete, so an order's likelihood needs no Punnett square.
@@ -49,12 +53,9 @@ test "the ratings for a test cross match a plain count of crossovers" (gaits: Li
   notebook.crosses[1].seen = gaits
   total = distinct_orders.sum(order => plain_likelihood(order, gaits))
   for rating in rate(notebook) {
-    expect rating.chance.is_near(plain_likelihood(rating.order, gaits) / total, tolerance)
+    expect rating.chance.is_near(plain_likelihood(rating.order, gaits) / total, half_a_point)
   }
 }
-
-// The students are promised 3 points. This leaves room for rounding, and for a sum of ratings.
-const tolerance = 0.005
 
 // The parents' true genomes, and how many of their young had each walk.
 type Family { mother: Genome, father: Genome, dominant: GeneSet, counts: List<Int> }
@@ -143,7 +144,7 @@ fn expect_exact_ratings(
   exact = exact_chances(families)
   ratings = rate(notebook)
   for i, order in distinct_orders {
-    expect rating_of(order, ratings).chance.is_near(exact[i], tolerance)
+    expect rating_of(order, ratings).chance.is_near(exact[i], half_a_point)
   }
 }
 

@@ -1,28 +1,24 @@
 // Adds up a likelihood over every whole width of each of the three gaps.
 //
-// There are 46,656 such maps for each order, which is too many to work out at each step of a
+// Each order has tens of thousands of such maps, which is too many to work out at each step of a
 // parade. Nor can a handful stand for the rest, since a likelihood can have a narrow peak between
 // them. But its logarithm bends gently, so that's worked out for a few widths, and filled in for
 // enough others to catch any peak.
+import ./gene_map { narrowest_gap, widest_gap }
+import ./widths { log_odds, stand_ins_for, widths_to_try }
 
-// These are Gauss's quadrature points for the whole numbers from 5 to 40. Each is a width, and how
-// many of those 36 it stands for.
-const stand_ins: List<(F64, F64)> = [
-  (5.0025, 1.0123), (6.0817, 1.1982), (7.4965, 1.6583), (9.4087, 2.1589),
-  (11.7912, 2.5919), (14.5613, 2.9315), (17.6188, 3.1650), (20.8531, 3.2839),
-  (24.1469, 3.2839), (27.3812, 3.1650), (30.4387, 2.9315), (33.2088, 2.5919),
-  (35.5913, 2.1589), (37.5035, 1.6583), (38.9183, 1.1982), (39.9975, 1.0123),
-]
+const stand_ins = stand_ins_for(narrowest_gap, widest_gap)
 
 // The widths that are tried. For each stand-in, `blends` has the share that it takes of each.
 pub type Sampling { widths: List<F64>, blends: List<List<F64>> }
 
-// The widths crowd toward the ends, as Chebyshev's points do, which keeps the curve from swinging.
-pub const fine = Sampling([5.0, 6.0, 11.0, 22.0, 34.0, 40.0])
-pub const coarse = Sampling([5.0, 9.0, 26.0, 40.0])
+// Each gap is tried at this many widths, so the work grows as its cube.
+pub const fine = Sampling(6)
+pub const coarse = Sampling(4)
 
-fn Sampling.new(widths: [F64]) -> Sampling {
-  blends = stand_ins.map(((wanted, _)) => widths.map(tried => share_of(tried, widths, wanted)))
+fn Sampling.new(count: Int) -> Sampling {
+  widths = widths_to_try(narrowest_gap, widest_gap, count)
+  blends = stand_ins.map(it => widths.map(tried => share_of(tried, widths, it.width)))
   Sampling { widths, blends }
 }
 
@@ -36,8 +32,6 @@ fn share_of(tried: F64, all_tried: [F64], wanted: F64) -> F64 {
 
   share
 }
-
-fn log_odds(width: F64) -> F64 { (width / (100.0 - width)).ln() }
 
 // Gives the sum's logarithm. `log_likelihood` is given the chance of a crossover in each gap.
 pub fn Sampling.log_total(self, log_likelihood: fn([F64]) -> F64) -> F64 {
@@ -58,7 +52,7 @@ pub fn Sampling.log_total(self, log_likelihood: fn([F64]) -> F64) -> F64 {
 fn Sampling.fill_in_last_gap(self, grid: [F64]) -> List<F64> {
   var filled = List<F64>()
   for place, blend in @blends {
-    log_weight = stand_ins[place].1.ln()
+    log_weight = stand_ins[place].weight.ln()
     for row in 0..grid.size by blend.size {
       var log = log_weight
       for i, share in blend { log += share * grid[row + i] }

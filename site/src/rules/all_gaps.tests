@@ -1,5 +1,3 @@
-import ./gene_map { narrowest_gap, widest_gap }
-
 // The log likelihood of one gap, if its genes were parted this often in the largest count there is.
 fn log_chance(parted: Int, rate: F64) -> F64 {
   F64(parted) * rate.ln() + F64(300 - parted) * (1.0 - rate).ln()

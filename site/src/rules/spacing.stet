@@ -5,7 +5,7 @@ import ./genes { Gene, no_genes }
 import ./linkage { Linkage, linkage_of, linkages }
 import ./notebook { Notebook }
 import ./species { Species }
-import ./verdict { mark, tolerance, turned_like }
+import ./verdict { gap_tolerance, mark, turned_like }
 
 // In percent, with both ends included.
 pub data Range { low: Int, high: Int }
@@ -99,9 +99,9 @@ pub table Reason | words: Str {
 
 // Gives none for a gap that's close enough.
 fn GapCheck.reason(self, truth: Gap) -> Reason? {
-  if (@drawn - truth).abs() <= tolerance { return none }
+  if (@drawn - truth).abs() <= gap_tolerance { return none }
   percent = @linkage.percent() else return :unmeasured
-  if @fit == :fits and (percent - truth).abs() > tolerance { :misled } else { :strayed }
+  if @fit == :fits and (percent - truth).abs() > gap_tolerance { :misled } else { :strayed }
 }
 
 pub data GapResult { check: GapCheck, truth: Gap, reason: Reason? }

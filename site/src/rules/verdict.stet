@@ -4,7 +4,7 @@ import ./genes { Gene, GeneSet, no_genes }
 import ./species { Species }
 
 // A few broods can't fix a gap much more closely than this many map units.
-pub const tolerance = 7
+pub const gap_tolerance = 7
 
 pub data Verdict { mistaken_genes: GeneSet, has_order: Bool, has_spacing: Bool }
 
@@ -22,7 +22,7 @@ pub fn mark(answer: Species, truth: Species) -> Verdict {
 
   has_order = is_same_order(answer.map.order, truth.map.order)
   true_gaps = turned_like(truth.map, answer.map).gaps
-  is_close = [0, 1, 2].all(i => (answer.map.gaps[i] - true_gaps[i]).abs() <= tolerance)
+  is_close = [0, 1, 2].all(i => (answer.map.gaps[i] - true_gaps[i]).abs() <= gap_tolerance)
   Verdict {
     mistaken_genes: answer.dominant.differences(truth.dominant),
     has_order,

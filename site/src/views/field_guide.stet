@@ -1,7 +1,7 @@
 // How to tell the moves apart, and how to map a chromosome.
 import widgets/dialog
 import ../rules/genes { Gene, no_genes }
-import ../rules/verdict { tolerance }
+import ../rules/verdict { gap_tolerance }
 import ./chips { Chip }
 import ./crossover { Crossover }
 import ./walker { Portrait }
@@ -70,7 +70,7 @@ pub view Method() {
     <li>
       <strong>"Draw the map, "</strong>
       "from either end. Neighbors that part 12% of the time are 12 units apart. There's a rosette"
-      " for dominance, one for order, and one for getting every gap within {tolerance} units."
+      " for dominance, one for order, and one for getting every gap within {gap_tolerance} units."
     </li>
   </ol>
 }

@@ -5,7 +5,7 @@ import ../game
 import ../rules/genes { GeneSet, no_genes }
 import ../rules/species { Species }
 import ../rules/study { Outcome }
-import ../rules/verdict { Verdict, mark, tolerance, turned_like }
+import ../rules/verdict { Verdict, gap_tolerance, mark, turned_like }
 import ../words { gene_names }
 import ./chips { Chip }
 import ./chromosome { Chromosome }
@@ -58,9 +58,9 @@ view Rosettes(verdict: Verdict) {
     </Rosette>
     <Rosette title="Spacing" is_won={verdict.has_spacing}>
       if verdict.has_spacing {
-        "Every gap is within {tolerance} units."
+        "Every gap is within {gap_tolerance} units."
       } else if verdict.has_order {
-        "A gap is out by more than {tolerance} units."
+        "A gap is out by more than {gap_tolerance} units."
       } else {
         "This needs the right order first."
       }
