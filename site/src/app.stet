@@ -22,8 +22,8 @@ claim before game.send_back(_) { taps.is_stray returned false }
 
 view Page() {
   // Only the gate sees an offspring before it's sorted, so nothing that the adviser says can depend
-  // on one. game.march sorts them, and game.cross only asks whether any are left.
-  claim never uses Study.queue except [Parade, Sorter, game.march, game.cross]
+  // on one. game.march sorts them.
+  claim never uses Study.queue except [Parade, Sorter, game.march]
   claim never uses Study.has_newcomer except [Parade, Sorter, game.march]
 
   var is_choosing = false

@@ -29,8 +29,6 @@ pub fn Brood.new(mother: Genome, father: Genome, map: GeneMap, edit rng: Rng) ->
 
 pub fn Brood.waiting(self) -> Int { brood_size - @sorted }
 
-pub fn Brood.next(self) -> Genome? { @young.get(@sorted) }
-
 pub fn Brood.sort_next(edit self) {
   claim identical(self, Brood { ..old self, sorted: @sorted })
   claim @sorted == min(old @sorted + 1, brood_size)

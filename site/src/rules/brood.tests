@@ -12,5 +12,5 @@ test "a brood is seen one offspring at a time, and sorting stops at its end" {
   expect brood.seen(dominant) == [set("hop bow")] and brood.waiting() == 49
 
   for _ in 0..60 { brood.sort_next() }
-  expect brood.seen(dominant).size == 50 and brood.waiting() == 0 and brood.next() is none
+  expect brood.seen(dominant).size == 50 and brood.waiting() == 0
 }

@@ -148,6 +148,9 @@ pub fn Study.queue(self) -> List<Gait> {
   brood.young[brood.sorted..].map(child => child.gait(@species.dominant))
 }
 
+// Unlike `queue`, this looks at no walk, so code that's kept from the line can still ask it.
+fn Study.is_parading(self) -> Bool { @matings.any(mating => mating.brood.waiting() > 0) }
+
 fn Study.is_in_paddock(self, id: Int) -> Bool { @stock.get(id)?.is_sent_back == false }
 
 pub fn Study.can_cross(self, mother: Int, father: Int) -> Bool {
@@ -160,7 +163,7 @@ pub fn Study.can_cross(self, mother: Int, father: Int) -> Bool {
       and @answer is none)
 
   is_pair = mother != father and @is_in_paddock(mother) and @is_in_paddock(father)
-  is_pair and @broods_left() > 0 and @queue().is_empty() and @answer is none
+  is_pair and @broods_left() > 0 and not @is_parading() and @answer is none
 }
 
 pub fn Study.cross(edit self, mother: Int, father: Int) {
@@ -186,9 +189,10 @@ pub fn Study.cross(edit self, mother: Int, father: Int) {
 // Sends the next offspring to the pen for this walk, unless it walks some other way.
 pub fn Study.sort_as(edit self, gait: Gait) -> Bool {
   claim result == (old @queue().first() == gait)
-  claim if result { @queue().size == old @queue().size - 1 } else { identical(self, old self) }
   claim if result {
     has_only_sorted(old self, self, 1) and @queue() == (old @queue())[1..]
+  } else {
+    identical(self, old self)
   }
 
   if @queue().first() != gait { return false }
@@ -332,7 +336,7 @@ pub fn Study.hand_in(edit self, answer: Species) {
     identical(self, old self)
   }
 
-  if @answer is none and @matings.all(it => it.brood.waiting() == 0) { @answer = answer }
+  if @answer is none and not @is_parading() { @answer = answer }
 }
 
 pub data Outcome { answer: Species, truth: Species, genomes: List<Genome> }
