@@ -1,8 +1,19 @@
 # Genes for a Silly Walk
 
-A genetics puzzle in a web page. Long-legged creatures hop, shuffle, swivel and bow according to four hidden genes on one chromosome. You have a few broods in which to find out which form of each gene is dominant, and to draw the chromosome's map.
+This web page is a genetics puzzle for biology students. Long-legged creatures hop, shuffle, swivel and bow according to four hidden genes on one chromosome. You breed them and count their young, to find out how each move is inherited and where its gene lies.
 
-It's written in Stet, whose pages are experimental. This one has been tried only in Chromium.
+## The words that it uses
+
+- A creature has two copies of each gene, and each is in a silly form or a plain one. If they differ, it's a **hybrid** for that gene. Its walk then shows the **dominant** form, and hides the **recessive** one. If all its copies match, it's **purebred**. All of its copies together are its **genome**.
+- A **study** is one puzzle. It starts with six **founders** in the **paddock**, where you pick parents. A **cross** of two parents gives a **brood** of 50, which parades through a gate and is sorted into **pens** by walk. The **tally** counts them.
+- A **crossover** swaps the ends of a parent's two chromosomes, and so parts the genes on either side of it.
+- A **test cross** mates a hybrid with a creature that's recessive in two or more of the same genes. Each offspring then shows just what the hybrid passed on, so crossovers can be counted.
+- A **map** gives the genes' order and the **gaps** between them. Each **unit** of a gap is a 1% chance of a crossover. An **arc** on the map says how often your test crosses parted two genes.
+- The **adviser** gives hints, says what a cross would show before you make it, and **rates** how likely each order is.
+
+## Starting it
+
+The page is written in Stet, whose pages are experimental, and has been tried only in Chromium.
 
     stet run --watch    # serves it at http://127.0.0.1:8080, with Node 22.15 or later
     stet prove          # proves the claims
@@ -10,86 +21,125 @@ It's written in Stet, whose pages are experimental. This one has been tried only
 
 After `stet build`, `slow/two_windows.py site/tmp/site` plays 20 parades in two real windows, which takes two minutes.
 
-## How to play
+## Playing one study
 
-1. **Pick two parents** on the lawn. Your adviser says what the cross would show before you spend a brood on it.
-2. **Sort the parade** of 50 offspring. It stops at each new walk until you tick its moves (or, with the focus on those controls, press 1 to 4, and Enter), and lookalikes then find their own pen. You can hurry it, or have the rest sorted for you.
-3. **Keep** any offspring that you want to breed from, and send back any that you no longer want.
-4. **Count** by three genes to find the middle one, or by two to measure their distance. Switch from Walks to Worksheet to see each class of crossover beside the number that your map expects.
-5. **Draw your map,** check each gap against the range under its slider, have the adviser rate the order against its rivals, and hand it in. There's a rosette for dominance, one for order, and one for getting every gap within 7 map units.
+There are three levels, with five, six and seven broods, and their founders call for different plans. **Hold still** stops the creatures moving, until you press it again. A test plays the example below.
 
-There are three levels, whose founders call for different plans. A level and a number always give the same puzzle, so a class can share one. Your study is saved in the browser.
+1. Press **New study**, choose First practical, enter 314, and press **Begin**.
+2. Pick Basil and Clement, who differ in all four moves, and press **Cross Basil × Clement**.
+3. The parade stops at each new walk. Tick "shuffles" and "bows", and press **Open a pen**. (The keys 1 to 4 and Enter also work there.) Lookalikes follow by themselves, and **Hurry** speeds them up. All 50 walk alike, which shows the dominant forms: "never hops", "shuffles", "faces front" and "bows".
+4. Press **Keep one**, and Gladys joins the paddock, already picked. Pick Agatha, who walks the opposite way, cross them, and press **Sort the rest for me**. Pick Gladys and Agatha for your other three broods too.
+5. In the tally, untick bow, and the adviser puts hop between shuffle and swivel. Tick bow again and untick swivel, and it puts shuffle between hop and bow.
+6. Under "Your answer", choose the four dominant forms, and drag Swivel to the left end. The neighbors' arcs say 9%, 31% and 13%, so set the gaps to 9, 31 and 13. **Rate this order** gives 95%.
+7. Press **Hand in**, and then **Hand it in**. The true gaps are 9, 27 and 15, so you win all three rosettes: for dominance, for order, and for having every gap within 7 units.
 
-## The rules that it keeps
+## The rules, proved and tested
 
-| Rule | Proved | Only tested |
-|-|-|-|
-| Every offspring gets exactly one copy of each gene from each parent. | Each offspring has a chromosome from each of the two chosen parents, and each gene on it is one of that parent's two copies. Its walk shows the dominant form wherever its copies differ, and never a form that neither parent carries. | Each copy is passed on half the time, and crossovers come as often as the map says. |
-| A creature that you keep is the offspring that it was. | It comes from the brood and the pen that were asked for, and has that offspring's own genome. Keeping succeeds just when no answer is in and the pen has one that isn't in the paddock. Founders are purebred, and nobody is their own ancestor. | The buttons ask for the right brood and pen. |
-| Sending a creature back takes just that one out of the paddock. | It succeeds just for a kept creature that's in the paddock, before the answer is in. The others keep their names and their order, and no brood changes. One that's been sent back can't be crossed, and the adviser's plan never says to. Those sent back to a pen come out before any that's new, in their old paddock order and with their old names. | The button is on the right creatures, sends back its own, and is easy to tap at 390 pixels. A second tap on that spot spends no brood and sends nobody else back. The picks, the focus, the message and the coats. When the adviser says to keep one, the pen has one to keep. |
-| Nobody is in the paddock twice, and no two creatures share a name. | Each founder and each kept offspring has one name, which no other creature in the study has or is later given. The paddock has all of them but those that were sent back, once each, in the order that they first joined it. | The page shows that paddock, with those names. |
-| The puzzle doesn't change as you play. | No move changes the hidden species, or changes or loses a creature or an offspring. A cross only adds one unsorted brood, sorting only moves the line on, keeping and sending back only move one creature, and only handing in sets the answer. | A level and a number give the same puzzle from one version to the next. |
-| The tallies always add up to the brood. | At any point in a parade, the pens and those still waiting add up to the brood. No walk has two pens, and each pen's count is right. Each pair that was crossed has one tally, with all of their sorted offspring and nobody else's. Whichever genes you count by, each offspring is counted once, in the row for its walk. | The page shows the tally for the pair and the genes that you chose, with each row's percentage. |
-| The rarest combinations betray the middle gene. | Of three genes, the adviser picks the one that was swapped alone least often, or none for a tie. It finds a close call just when that count is 1 to 3 below the next. Each arc on the map adds up the test crosses that were found for its two genes, and is rounded to the nearest percent. The same test crosses are found whichever parent you pick first. A label such as "2-gene hybrid" is true of every genome that the adviser thinks the creature could have. | Counting the swaps, working out those genomes, finding the test crosses, and the adviser's wording. In random studies, the deductions and the arcs agree with the hidden genomes, and no test cross among the founders and their young is overlooked. |
-| Every sorted offspring is in exactly one class. | On the worksheet, two, three or four genes make 2, 4 or 8 classes, and any walk is in exactly one. Each class counts just the offspring with its two walks. The observed numbers add up to the offspring, and so do the expected ones before they're rounded. Each expected number is what independent crossovers in the drawn gaps would give, and is rounded to the nearest tenth. | Each class's crossovers and the order of the classes, which match a plain model for every order and every choice of genes. The worksheet is given the right cross, hybrid and map, and shows its totals. |
-| A gap is judged by its own count. | A gap's count is the same as its arc's. With nothing counted, the gap is "not measured". Otherwise it "fits" just when it's in its range, which always includes the arc's percentage. The results list the gaps just when the order is right, each with its true width and the reason that the rules below give. At least one of them is marked just when the rosette for spacing is missed, and nobody who copied an arc is told that they strayed. | How wide the range is. It matches the 95% Wilson interval for every count out of up to 350. |
-| A reversed map counts as correct. | An order is marked right just when it's the true one or its reverse. Reversing an answer never changes a mark, and the true answer reversed wins all three. Nor does it change a class's observed or expected number, or a gap's range, verdict or reason. Every order has exactly one rating, which it shares with its reverse, and the results always find it. | The ratings add up to 100%, with the likeliest first. |
-| The adviser uses only the offspring that you've seen. | If you've made the same moves and seen the same walks in two studies, with as many broods left, the adviser has the same hints, comments, arcs, ratings and cautions for both. That holds whatever their true maps, genomes and unsorted offspring are. With the same drawn map, the classes, ranges and verdicts are the same too. For what the page shows, see "Checked by the compiler" below. | Two such studies show the same text everywhere but at the gate, before, during and after a parade, even if they differ in a dominant form that no brood has shown. |
-| Every rating is within 3 points of the exact one, or is called rough. | The adviser has a caution just when somebody who has bred could, by its working, have more than one genome. | The 3 points. With every parent certain, the ratings are within half a point of a sum over every map, for test crosses, mates that hide genes and pairs of hybrids. The ratings and the results show the caution. Over many simulated studies, ratings are right about as often as they say, rough ones included. |
-| When the adviser says to look for a mate, there's one that fits. | The walk that's chosen for the hint belongs to a creature in the paddock. | The hint's words. In random studies somebody fits them, each that fits makes a test cross, and none is named. |
-| The broods are limited, and you get one answer. | A study never has more broods than its level allows. Two creatures can be crossed just when a brood is left, the last one is sorted, and no answer is in. No answer is taken during a parade, a second can't replace the first, and nothing is bred, kept or sent back after it. The adviser never asks for a new hybrid when no brood would be left to test it. | Nothing is handed in if another tab changes the puzzle, the broods or the answer while you're confirming. The adviser's plan can be followed, learns something from the last brood, and finds the true order in at least 47 of each level's first 50 studies. |
+A proved rule is written in the code as a claim, which holds for every input unless the code stops with an error. Working out the possible genomes is proved never to stop that way, and the rest of the adviser is only tested for it. **The adviser's wording, what the page draws, and what a click passes to the rules are only tested.**
 
-**Where the proofs stop.** They're about the rules and the adviser's functions. Nothing that the page draws is proved, and nor is what a click passes to the rules. Page tests read back the paddock, the pens, the tally, the worksheet, the map, the ranges, the ratings and the results, and the animations were checked only by eye, in still pictures. The arcs' labels are measured in Chromium at 390 and 1280 pixels, for six extreme maps, and another test finds that no slider's setting moves them. A proof says nothing of code that stops with an error. Working out the creatures' possible genomes is proved never to, but the rest of the adviser is only tested for that.
+### Breeding and sorting
 
-**Saving isn't proved.** Reloads, older saves and two tabs are only tested, with an idle tab's saves arriving late after each kind of move. What's proved is that catching up with a parade's saved steps moves the line on to that point, and changes nothing else.
+These are proved:
+- Every offspring gets exactly one copy of each gene from each chosen parent. It shows the dominant form where those differ, and never a form that neither parent carries.
+- Founders are purebred, and nobody is their own ancestor.
+- Two creatures can be crossed just when both are in the paddock, the level has a brood left, the last brood is sorted, and no answer is in.
+- No move changes the hidden answer, or changes or loses a creature or an offspring. A cross only adds one unsorted brood, and sorting only moves the line on.
+- The pens and those still waiting always add up to the brood. No walk has two pens, and each count is right.
+- Each pair of parents has one tally, with all their sorted offspring and no others. Whichever genes you tick, each offspring is counted once, in its walk's row.
 
-**Checked by the compiler.** Only the gate's two views, Parade and Sorter, can read the unsorted line, however indirectly (the claims in app.stet). Only game.stet can read the save or call a study's functions, and only the paddock and the page's top view, which hands it to the results, can read the truth (package.stet). That wouldn't stop those views from passing on what they see, or a new function of Study from giving out a secret through game.stet. Only the tests in secrets.tests look for that. The task that moves a parade on can't call either of the functions that save a move (game.stet). It's also proved that the page only makes a cross, or sends a creature back, after finding that the tap isn't a stray one (app.stet), though which taps are stray is only tested.
+These are only tested:
+- Each copy is passed on half the time. Crossovers happen in both parents, as often as the map says, and don't interfere with each other.
+- A level and a number always give the same puzzle, in every version, so a class can share one.
 
-**Checked as the page runs.** A save is tested against Study's and Brood's claims whenever it's read. One that's damaged, or whose family history couldn't have happened, gives way to a fresh study with no message. It isn't compared with the puzzle that its number deals, so a consistent forgery is accepted.
+### Keeping and sending back
 
-## Two tabs
+These are proved:
+- You can keep a sorted offspring just when it isn't in the paddock and no answer is in. It comes from the brood and pen that you chose, with its own genome.
+- You can send back any kept creature, even one that has bred, just while no answer is in. A founder can't be sent back.
+- Either move affects only that creature, and changes no brood.
+- Those sent back to a pen come out before any new one, in their old order.
+- Each creature has one name, which no other ever has. The paddock lists all but those sent back, once each, in the order that they first joined.
 
-- **A tab that nobody is touching never undoes a move.** The steps that a parade takes by itself are saved apart from your moves, and they're all that such a tab saves. At worst, a tab that lags sets the parade back a few steps, and never to before your last move.
-- Every tab shows the study as it goes on. A parade carries on after a reload, and in any tab that's left open.
+These are only tested:
+- Sending back takes no confirmation. The creature stops being picked in every tab, and any other pick stays. The focus goes to the creature that takes its place, or else to the last one. Its broods still count, under its name.
+- A creature that comes out again has its old coat, and is picked like any that's newly kept.
+- "Send back" is easy to tap on a screen 390 pixels wide. For one second afterward, another tap within 44 pixels makes no cross and sends nobody back. A tap elsewhere, a mouse and the keyboard needn't wait. It's proved only that the page always checks for such a tap.
 
-## Sending a creature back
+### Counting crossovers
 
-- **Any kept creature can be sent back** to its pen until the answer is in, even one that has bred. A founder can't. It takes no confirmation and no brood, and lasts through a reload.
-- **Just that one leaves the paddock,** and the others keep their names and their order. It's no longer picked, in any tab, and any other pick stays. The focus goes to the creature that takes its place, or else to the last one.
-- **For one second after a tap on "Send back",** another tap within 44 pixels of that spot neither makes a cross nor sends anyone back. A tap elsewhere, a mouse and the keyboard don't have to wait.
-- **"Keep one"** brings out those that were sent back to that pen first, in their old paddock order. Each has its old name, coat and place, and is picked like any that's newly kept. One that's kept for the first time gets a new name, so nobody is in the paddock twice and no two creatures share a name.
-- **Its broods still count,** under its name. The adviser never suggests crossing it, and says to keep one from its pen if it's needed.
-- Once the answer is in, nobody is sent back or kept.
+The tally's **Worksheet** pairs each walk with its opposite, as a **class**, and compares its count with what your map expects. Each gap's slider shows the **range** of widths that could well have given its count.
 
-## Finding a mate
+These are proved:
+- Of three genes, the adviser puts in the middle the one that was swapped alone least often, or none for a tie. It finds a close call just when that count is 1 to 3 below the next.
+- Each arc adds up the test crosses that were found for its genes, to the nearest percent. The same ones are found whichever parent you pick first.
+- Two, three or four genes make 2, 4 or 8 classes, and each offspring is counted in just the class for its walk. The observed numbers add up to the offspring, and so do the expected ones before rounding.
+- An expected number is exactly what independent crossovers in your gaps would give, so two across an unticked gene cancel. It's rounded to a tenth, with a half going up.
+- A gap has its arc's count, and its range includes the arc's percentage. It "fits" just when it's in that range, ends included. Otherwise it's too narrow or too wide, or "not measured" if nothing was counted.
 
-- **The first time that a hybrid is to be tested,** the adviser says what to look for, and doesn't name the mate. Somebody in the paddock fits its words, and each that fits makes a test cross with the hybrid.
-- It speaks of "the very opposite walk" just when a creature in the paddock has that and would make a test cross. Otherwise it describes a walk, move by move. It says "the most recessive forms" only of a walk that's known to be recessive in all four genes.
+These are only tested:
+- The adviser counts the swaps rightly, and cautions you of a close call with both counts.
+- The arcs agree with the hidden genomes, and no test cross among the founders and their young is overlooked. Two hybrids that are each recessive in the other's genes make a test cross for both.
+- The worksheet needs two to four ticked genes that the cross tests, and follows the parent that's tested for them. It uses the map that you drew or handed in. Classes run from the fewest crossovers to the most, and then from left to right, and are totaled before rounding.
+- The choice of Walks or Worksheet lasts until a new study or a reload.
+- A range is the 95% Wilson score interval, with each end rounded to the nearest percent. The words give all of it, and the drawing ends in an arrow where it passes the slider's end.
+- Whatever gaps you draw, the arcs' labels are whole, and clear of each other and of other arcs. The arcs are evenly spread, and only their feet bend to the genes.
 
-## Testing a map against the counts
+### The adviser
 
-- **The worksheet** is for a cross and two to four ticked genes that it tests. Where both parents are tested, it follows the one that's tested for those genes. It uses the drawn map, or the one that was handed in. The choice of Walks or Worksheet lasts from brood to brood, until a new study or a reload.
-- **A class** is a walk and its opposite. Classes run from the fewest crossovers to the most, and then from left to right. Each sorted offspring of the cross is in exactly one, and both the observed and the expected numbers add up to those offspring.
-- **An expected number** takes the gaps to cross over independently, so two crossovers across an unticked gene cancel. It's worked out exactly, and shown to one decimal with a half rounded up. The total is added up before rounding.
-- **The arcs' labels** are whole, and clear of each other and of the other arcs, whatever gaps are drawn. For that, the arcs are evenly spread, and only their feet bend to the genes.
-- **A gap's range** is the 95% Wilson score interval of its arc's count, with each end rounded to the nearest percent. The gap fits (ends included), or is too narrow or too wide. With nothing counted, it's not measured. The words give the whole range, and the drawing ends in an arrow where the range runs past the slider.
-- **The middle gene** comes with a caution, and both counts, just when its lone swaps are 1 to 3 fewer than the next rarest.
-- **The results** list the gaps when the order is right, and mark each that's out by more than 7. It was "not measured" if nothing was counted. "Chance misled you" if it fitted its range and the arc is itself more than 7 from the truth. Otherwise it "strayed from your counts".
-- Reversing the map changes no class's numbers, no range, no verdict and no reason. Until the answer is in, all of this goes only by what you've seen and drawn.
+These are proved:
+- It goes only by the offspring that you've sorted. Given the same moves, walks and broods left, two studies get the same hints, readings, arcs, ratings and cautions, whatever their secrets. With the same drawn map, their classes, ranges and verdicts match too.
+- A label such as "2-gene hybrid" is true of every genome that the adviser thinks the creature could have. "2+" means at least two, since a walk may hide more.
+- Its plan never says to cross a creature that's been sent back, or asks for a hybrid that no brood would be left to test.
+- The walk that it chooses for a hint about a mate belongs to somebody in the paddock.
+- Every order has exactly one rating, which it shares with its reverse, and the results always find it.
+- It calls the ratings rough just when a creature that has bred could, by its working, have more than one genome.
 
-## The genetics
+These are only tested:
+- Two studies that have looked alike show the same text everywhere but at the gate.
+- A creature's true genome is among those that the adviser allows.
+- Its plan can be followed, and says to keep a creature again if one that was sent back is needed. It learns something from the last brood, and finds the true order in at least 47 of each level's first 50 studies.
+- The first time that a hybrid is to be tested, it describes the mate without naming it. Somebody fits its words, and each that fits makes a test cross. It says "the very opposite walk" just when such a mate is in the paddock, and otherwise lists the moves. It says "the most recessive forms" only of a walk that's known to be recessive in all four genes.
+- It rates orders, and not your gaps, starting with all twelve orders and every whole gap from 5 to 40 equally likely. The ratings add up to 100%, come likeliest first, and over many studies are right about as often as they say, rough ones included.
+- Unless they're rough, the ratings are within 3 points of the exact ones, and the tests find them within half a point. If they are rough, the ratings and the results say so and name those parents, and a wrong order isn't blamed on chance.
 
-- Founders are purebred, any two creatures can breed, and crossovers happen in both parents.
-- Two hybrids can each be recessive in the other's genes. Their brood then counts as a test cross for both.
-- A "2+ gene hybrid" is sure to be a hybrid for two genes, and its walk may hide more.
-- A map unit is a 1% chance of a crossover between two neighbors. One crossover doesn't interfere with another.
-- The adviser rates gene orders, and not your gaps. It starts with all twelve orders, and every whole gap from 5 to 40, equally likely. Where every parent's genome is certain, each rating is within 3 points of the exact one.
-- **Once any cross has a parent whose genome the adviser can't be sure of, the ratings are only rough,** and can be out by 40 points or more. It weighs the six likeliest couples for each cross, and not the whole family together. It says so beside the ratings and in the results, naming those parents, and then doesn't blame a wrong order on chance. It's sure of a genome when the creature's walk and ancestry allow just one, and doesn't go by the creature's own young.
-- "Seen" means sorted. Those still in line at the gate don't count.
-- The answer is in the browser's storage, so this is no good as an exam.
+### Handing in
+
+These are proved:
+- Only handing in sets the answer. None is taken during a parade, and a second can't replace the first.
+- An order is right just when it's the true one or its reverse, and the true answer reversed wins all three rosettes. Reversing a map changes no mark, class number, range, verdict or reason.
+- The results list the gaps and their true widths just when the order is right. They mark each that's out by more than 7, so one is marked just when the rosette for spacing is missed.
+- A marked gap was "not measured" if nothing was counted. "Chance misled you" if it fitted its range and the arc is itself out by more than 7. Otherwise it "strayed from your counts", which is never said of one that copied its arc.
+
+It's only tested that nothing is handed in if another tab changes the puzzle, the broods or the answer while you're confirming.
+
+### Saving, and two tabs
+
+It's proved that catching up with a parade's saved steps only moves the line on to that point. The rest is only tested:
+- Your study is saved in the browser, and older saves still open. Every tab shows it as it goes on, and a parade carries on after a reload or in any tab that's left open.
+- A tab that nobody is touching never undoes a move.
+
+### Other checks
+
+The compiler checks who can reach a secret. Only the gate's two views can read the unsorted line (app.stet). Only the game module can read the save or call a study's functions, and only the paddock and the top view can read the truth (package.stet). They could still pass on what they see, and only secrets.tests looks for that. The compiler also keeps a parade's own steps from calling either function that saves a move.
+
+Whenever a save is read, it's checked against the claims on Study and Brood, such as that its family history could have happened.
+
+## Known limits
+
+- **Rough ratings can be out by 40 points or more.** The adviser weighs the six likeliest couples for each cross, and not the whole family together. It's sure of a genome only if the creature's walk and ancestry allow just one, whatever its own young show.
+- **A damaged save is replaced** by a fresh study, with no message.
+- **A browser that's killed can lose its latest moves,** up to about a minute's worth, with no message.
+- **A parade runs faster with two tabs open,** since each moves it on. A tab that lags can set it back a few steps, but never to before your last move.
+- **It's no good as an exam.** The answer is in the browser's storage, and a consistent forgery of a save is accepted.
+- **The animations' movement was checked only by eye,** in still pictures.
 
 ## The code
 
-In site/src, rules/ has the genetics and its claims, with no vars or views, and rules/proofs/ has the longer proofs. game.stet has the page's state, hints.stet and readings.stet have the adviser's words, secrets.stet proves that those give nothing away, and views/ draws it all.
+Everything is in site/src.
+- rules/ has the genetics and its claims, with no page state.
+- game.stet and its parts in game/ have the page's state. game/saving.stet says what's saved, and why under two keys.
+- advice/ has the adviser's words, and secrets.stet proves that they keep the secrets until the results.
+- views/ draws the page.
+- Tests sit beside what they test. They share the steps in player.tests, and the studies in puzzles/ and rules/studies.tests.
 
-The page uses Stet's look, icons, data_table, sortable, dialog, tabs, toasts, tooltips and shortcuts. The rival maps are a list and not a data_table, since their ranking is the point, and the last row has to stay last. The switch between Walks and Worksheet is the look's segmented buttons and not tabs, since it's already inside a tab's panel. A gap's range is drawn under a plain slider, since range_slider is for a range that people set.
+The page uses Stet's look, icons, data_table, sortable, dialog, tabs, toasts, tooltips and shortcuts. The rival maps aren't a data_table, since their ranking is the point and the last row has to stay last. Walks and Worksheet are segmented buttons, since they're already inside a tab's panel. A gap's range isn't a range_slider, which is for a range that people set.
