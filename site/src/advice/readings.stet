@@ -71,10 +71,10 @@ fn pair_reading(cross: Cross, trial: TestCross, pair: GeneSet) -> Text {
 // For a cross and some genes that have no worksheet.
 pub fn why_no_worksheet(cross: Cross, known: Deductions, genes: GeneSet) -> Text {
   match scope_of(cross, known, genes) {
-    :not_a_test_cross => "There's no worksheet, because this isn't a test cross. That takes a hybrid"
-      + " of known descent, and a mate that's recessive in two or more of the same genes."
-    :only_tests(names) => "There's no worksheet for what you've ticked, because this cross only"
-      + " tests {names}."
+    :not_a_test_cross => "There's no worksheet, because this isn't a test cross. That takes a"
+      + " hybrid of known descent, and a mate that's recessive in two or more of the same genes."
+    :only_tests(names) =>
+      "There's no worksheet for what you've ticked, because this cross only tests {names}."
     :tests_them(_) => "There's no worksheet for one gene, because a crossover falls between two."
       + " Tick at least one more."
   }
